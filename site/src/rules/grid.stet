@@ -38,3 +38,20 @@ pub fn Square.is_on_path(self, from: Square, to: Square) -> Bool {
 pub fn Square.distance_to(self, other: Square) -> Int {
   (@x - other.x).abs() + (@y - other.y).abs()
 }
+
+// The squares from one to another in the same row or column, including both.
+pub fn path(from: Square, to: Square) -> List<Square> {
+  require from.x == to.x or from.y == to.y
+  claim every square: Square { result.has(square) == square.is_on_path(from, to) }
+
+  var squares: List<Square> = [from], at = from
+  while at != to {
+    invariant at.is_on_path(from, to)
+    invariant every square: Square { squares.has(square) == square.is_on_path(from, at) }
+
+    at = Square { x: at.x + (to.x - at.x).clamp(-1, 1), y: at.y + (to.y - at.y).clamp(-1, 1) }
+    squares.push(at)
+  }
+
+  squares
+}
