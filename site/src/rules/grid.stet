@@ -55,3 +55,14 @@ pub fn path(from: Square, to: Square) -> List<Square> {
 
   squares
 }
+
+pub fn spell(moves: [Direction]) -> Text { moves.map(direction => direction.letter).join("") }
+
+pub fn parse_moves(letters: Str) -> List<Direction>? {
+  var moves = List<Direction>()
+  for letter in letters.bytes {
+    moves.push(try Direction.all.first_where(direction => direction.letter[0] == letter))
+  }
+
+  moves
+}

@@ -1,0 +1,136 @@
+// A cellar at one moment of play, and the one way to change it, which is to make a move.
+import ./grid { Direction, Square, path }
+import ./ice { Block, Obstacle }
+import ./room { Room }
+import ./water { Water }
+
+pub type Cellar {
+  pub readonly room: Frozen<Room>,
+  pub readonly porter: Square,
+  pub readonly blocks: List<Block>,
+  pub readonly water: Water,
+}
+  // A bay never holds a block of another size, a shelf never covers a large one, and nothing is
+  // ever inside a wall or on top of anything else.
+  claim ice.are_well_placed(@blocks, @room)
+  claim @room.tile(@porter).is_walkable() and not ice.is_occupied(@blocks, @porter)
+
+// This is none if something is where it can't be.
+pub fn Cellar.of(
+  take room: Room,
+  porter: Square,
+  take blocks: List<Block>,
+  take water: Water,
+) -> Cellar? {
+  if not ice.are_well_placed(blocks, room) { return none }
+  if not room.tile(porter).is_walkable() or ice.is_occupied(blocks, porter) { return none }
+  Cellar { room: Frozen.of(room), porter, blocks, water }
+}
+
+// The porter takes a step, and pushes whatever is in the way.
+pub fn Cellar.move(edit self, direction: Direction) fails Obstacle {
+  spec before = old self
+  spec target = before.porter.next(direction)
+  claim succeeds
+    == (before.room.tile(target).is_walkable()
+      and ice.can_push(before.blocks, target, direction, before.room))
+  claim if fails { identical(self, before) } else { @porter == target }
+  claim @room == before.room and @blocks.size == before.blocks.size
+  claim @water.drying_time == before.water.drying_time
+
+  // A push removes exactly one layer from each block that moves, and none from any other.
+  claim every i, block in before.blocks {
+    @blocks[i].size == if @blocks[i].at == block.at { block.size } else { block.size - 1 }
+  }
+
+  // The pushed row slides on the floor as it was before the push, and nothing else moves.
+  claim every i, block in before.blocks {
+    if succeeds and ice.is_in_row(block, target, direction, before.blocks) {
+      ice.has_slid(block, @blocks[i], direction, @blocks, before.room, before.water)
+    } else {
+      @blocks[i] == block
+    }
+  }
+
+  // Every path is freshly wet, and all other water is one move nearer to dry.
+  claim if succeeds {
+    every square: Square {
+      @water.moves_left(square)
+        == if is_on_a_trail(square, before.blocks, @blocks) {
+          before.water.drying_time
+        } else {
+          max(before.water.moves_left(square) - 1, 0)
+        }
+    }
+  }
+
+  // No move costs the player a delivery.
+  claim every i, block in before.blocks {
+    if block.is_delivered(before.room) { @blocks[i] == block }
+  }
+
+  ahead = @porter.next(direction)
+  tile = @room.tile(ahead)
+  if not tile.is_walkable() { fail Obstacle.stops_porter(tile) }
+  pushed = ice.push(@blocks, ahead, direction, @room, @water)
+
+  @water.evaporate()
+  @water.soak(trails(@blocks, pushed))
+  @blocks = pushed
+  @porter = ahead
+}
+
+spec fn is_on_a_trail(square: Square, before: [Block], after: [Block]) -> Bool {
+  any i, block in before {
+    i < after.size and after[i].at != block.at and square.is_on_path(block.at, after[i].at)
+  }
+}
+
+fn trails(before: [Block], after: [Block]) -> List<Square> {
+  require before.size == after.size
+  claim every square: Square { result.has(square) == is_on_a_trail(square, before, after) }
+
+  var squares = List<Square>()
+  for i, block in before {
+    if after[i].at != block.at { squares.append(path(block.at, after[i].at)) }
+  }
+
+  squares
+}
+
+pub fn Cellar.block_at(self, square: Square) -> Block? {
+  @blocks.first_where(block => block.occupies(square))
+}
+
+// The sizes that the empty bays are waiting for.
+pub fn Cellar.sizes_wanted(self) -> List<Int> {
+  var sizes = List<Int>()
+  for y, row in @room.rows {
+    for x, tile in row {
+      if tile is :bay(size) and not ice.is_occupied(@blocks, Square { x, y }) { sizes.push(size) }
+    }
+  }
+
+  sizes
+}
+
+pub fn Cellar.is_solved(self) -> Bool {
+  claim result == every square: Square {
+    if @room.tile(square) is :bay(size) {
+      any block in @blocks { block.occupies(square) and block.size == size }
+    }
+  }
+
+  every y, row in @room.rows {
+    every x, tile in row {
+      tile is not :bay(_) or ice.is_occupied(@blocks, Square { x, y })
+    }
+  }
+}
+
+// This is said without `admits`, so that a slip there can't hide.
+pub proof fn a_bay_holds_only_its_marked_size(cellar: Cellar) {
+  claim every block in cellar.blocks {
+    if block.size > 0 and cellar.room.tile(block.at) is :bay(marked) { block.size == marked }
+  }
+}
