@@ -19,6 +19,16 @@ pub fn Water.moves_left(self, square: Square) -> Int {
 
 pub fn Water.is_wet(self, square: Square) -> Bool { @moves_left(square) > 0 }
 
+// Each wet square, with the moves that it has left.
+pub fn Water.puddles(self) -> List<(Square, Int)> {
+  var puddles = List<(Square, Int)>()
+  for square, dry_at in @dry_at {
+    if dry_at > @now { puddles.push((square, dry_at - @now)) }
+  }
+
+  puddles
+}
+
 pub fn Water.evaporate(edit self) {
   claim @drying_time == old @drying_time
   claim every square: Square {

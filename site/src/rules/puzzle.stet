@@ -1,0 +1,34 @@
+// A cellar with a solution. It's all that the page can play, and `issue` is the only way to get
+// one.
+import ./cellar { Cellar }
+import ./grid { Direction }
+
+pub type Puzzle { pub readonly start: Cellar, pub readonly solution: List<Direction> }
+  claim solves(@solution, @start) and not @start.is_solved()
+
+// The cellar after these moves, or none if one of them is refused.
+pub fn replay(start: Cellar, moves: [Direction]) -> Cellar? {
+  var cellar = start
+  for direction in moves {
+    cellar.move(direction) catch _ { return none }
+  }
+
+  cellar
+}
+
+fn solves(moves: [Direction], start: Cellar) -> Bool {
+  replay(start, moves) is some(end) and end.is_solved()
+}
+
+// Whoever proposed the solution, it's replayed here by the rules that the player's moves follow.
+pub fn issue(take start: Cellar, take solution: List<Direction>) -> Puzzle? {
+  claim (result is not none) == (solves(solution, start) and not start.is_solved())
+  claim if result is some(puzzle) {
+    identical(puzzle.start, start) and puzzle.solution == solution
+  }
+
+  if start.is_solved() or not solves(solution, start) { return none }
+  Puzzle { start, solution }
+}
+
+pub fn Puzzle.par(self) -> Int { @solution.size }

@@ -1,0 +1,77 @@
+// Finds a shortest solution by a breadth-first search, using the same moves as the player.
+import ./cellar { Cellar }
+import ./grid { Direction, Square }
+import ./room { max_layers }
+import ./water { max_drying_time }
+
+pub type Verdict = solvable(List<Direction>) | impossible | undecided
+
+// How the search first reached a position. `parent` is the step before, in the list of steps.
+type Step { parent: Int?, direction: Direction }
+
+// The verdict is `undecided` if it would take more than `limit` positions to tell.
+pub fn solve(start: Cellar, limit: Int) -> Verdict {
+  if start.is_solved() { return :solvable([]) }
+  if lacks_ice(start) { return :impossible }
+  var steps = List<Step>(), seen = Set.of([fingerprint(start)]), queue = Deque<(Cellar, Int?)>()
+  queue.push_back((start, none))
+
+  while queue.pop_front() is some((cellar, parent)) {
+    if steps.size > limit { return :undecided }
+    for direction in Direction.all {
+      var next = cellar
+      next.move(direction) catch _ { continue }
+      if cellar.block_at(next.porter) is not none {
+        if next.is_solved() { return :solvable(moves_to(parent, steps) + [direction]) }
+        if lacks_ice(next) { continue }
+      }
+
+      if not seen.add(fingerprint(next)) { continue }
+      queue.push_back((next, steps.size))
+      steps.push(Step { parent, direction })
+    }
+  }
+
+  :impossible
+}
+
+fn moves_to(last: Int?, steps: [Step]) -> List<Direction> {
+  var moves = List<Direction>(), at = last
+  while at is some(index) {
+    moves.push(steps[index].direction)
+    at = steps[index].parent
+  }
+
+  moves.reversed()
+}
+
+// Whether the loose blocks are too few or too small to fill the empty bays. Each bay needs a block
+// of its own, with a layer to spare for the push that brings it in.
+pub fn lacks_ice(cellar: Cellar) -> Bool {
+  wanted = cellar.sizes_wanted()
+  wanted.any(size => {
+    supply = cellar.blocks.count(block => block.size > size and not block.is_delivered(cellar.room))
+    supply < wanted.count(other => other >= size)
+  })
+}
+
+// Two positions have the same fingerprint if they look the same, however they came about.
+fn fingerprint(cellar: Cellar) -> List<Int> {
+  width = cellar.room.width()
+  var parts: List<Int> = [code(cellar.porter, width, 0)]
+  for block in cellar.blocks {
+    if not block.is_melted() { parts.push(code(block.at, width, block.size)) }
+  }
+
+  for (square, moves_left) in cellar.water.puddles() {
+    parts.push(code(square, width, max_layers + moves_left))
+  }
+
+  parts.sorted()
+}
+
+// One number for a thing and its square. Things are numbered from the porter, through each size of
+// block, to each age of water.
+fn code(square: Square, width: Int, thing: Int) -> Int {
+  (square.y * width + square.x) * (1 + max_layers + max_drying_time) + thing
+}
