@@ -11,7 +11,7 @@ import ./room { Layers, Room, Tile }
 import ./water { DryingTime, Water }
 
 // A larger cellar wouldn't be legible on a phone.
-pub const max_side = 12
+pub const max_side = 10
 
 pub type Mark = wall | stone | spill | shelf | porter | block(size: Layers) | bay(size: Layers)
 pub data Plan { rows: List<List<Mark>>, drying_time: DryingTime }

@@ -9,7 +9,7 @@ test "each symbol is read as its mark" {
 }
 
 test "a plan that's empty, ragged, misspelled or too large is refused" {
-  text = each("", "@. ...", "@0", "@i", "@é", "@............", "@ . . . . . . . . . . . .")
+  text = each("", "@. ...", "@0", "@i", "@é", "@..........", "@ . . . . . . . . . .")
   expect Plan.parse(text, 5) is none
 }
 

@@ -1,0 +1,20 @@
+import ./helpers { played }
+import ./solver { solve }
+
+test "each cellar is issued, and its par can't be beaten" {
+  set_time_limit(2m)
+  level = levels[each(0..levels.size)]
+  puzzle = level.puzzle() else panic("{level.name} wasn't issued")
+  :solvable(shortest) = solve(puzzle.start, 40_000) else panic("{level.name} wasn't solved")
+  expect shortest.size == puzzle.par()
+}
+
+test "no two cellars share a name, since scores are saved under it" {
+  expect Set.of(levels.map(level => level.name)).size == 20
+}
+
+test "The sacrifice can't be solved without its spare block" {
+  level = levels[4]
+  without_spare = played(level.plan.replace("2", "."), drying_time: level.drying_time)
+  expect solve(without_spare, 40_000) == :impossible
+}
