@@ -1,0 +1,45 @@
+// The whole picture of a cellar.
+import ../rules/cellar { Cellar }
+import ../rules/grid { Direction }
+import ../rules/ice { Block, is_occupied }
+import ../rules/room { Room }
+import ./blocks { IceBlock }
+import ./geometry { frame_of, placement }
+import ./porter { Porter }
+import ./puddles { Countdowns, Puddles }
+import ./scenery { Ground, Lanterns, Shelf }
+
+// A lit, empty room, with whatever is to be drawn in it.
+pub view Stage(room: Room, children: view(), ...svg) {
+  live frame = frame_of(room)
+
+  <svg viewBox="{@frame.left} {@frame.top} {@frame.width} {@frame.height}" ...>
+    <Ground room={room}/>
+    <Lanterns room={room}/>
+    children()
+  </svg>
+}
+
+pub view Scene(cellar: Cellar, facing: Direction = :down) {
+  <Puddles water={cellar.water} splashed_from={cellar.porter}/>
+  for i, block in cellar.blocks key i {
+    // The porter stands where a pushed block began, so this is how far it has come.
+    distance = block.at.distance_to(cellar.porter)
+    <IceBlock
+      block={block}
+      is_delivered={block.is_delivered(cellar.room)}
+      slide_time={70ms + 75ms * distance}
+    />
+  }
+  <Shelves room={cellar.room} blocks={cellar.blocks}/>
+  <Porter at={cellar.porter} facing={facing} is_cheering={cellar.is_solved()}/>
+  <Countdowns water={cellar.water}/>
+}
+
+pub view Shelves(room: Room, blocks: [Block]) {
+  for i, square in room.squares() key i {
+    if room.tile(square) == :shelf {
+      <Shelf is_covering={is_occupied(blocks, square)} transform={placement(square)}/>
+    }
+  }
+}
