@@ -24,6 +24,19 @@ body {
 
 svg text { font-weight: 800; text-anchor: middle; user-select: none }
 
+/* A cellar, with its heading above and its controls beside it. */
+.bench { display: grid; grid-template-columns: minmax(0, 1fr) 17rem; gap: 0 1.6rem }
+.bench > hgroup { grid-column: 1 / -1 }
+.bench > aside { display: flex; flex-direction: column; gap: 0.8rem }
+.scene { position: relative }
+
+.tools { display: grid; grid-auto-columns: 1fr; grid-auto-flow: column; gap: 0.4rem }
+.tools button { flex-direction: column; gap: 0.2rem; height: auto; padding: 0.55rem 0; touch-action: manipulation }
+
+@media (max-width: 52rem) {
+  .bench { grid-template-columns: minmax(0, 1fr) }
+}
+
 @media (prefers-reduced-motion: reduce) {
   * { animation: none !important; transition: none !important }
 }

@@ -1,16 +1,33 @@
-import ./picture/scene { Scene, Stage }
-import ./picture/scenery { Paints }
+// The page's addresses.
+import ./play/play { Play }
 import ./rules/campaign { levels }
+import ./shell { Heading, Shell }
 
-view Layout(children: view()) {
-  <Paints/>
-  children()
+view Page() at "/" { <Numbered number={1}/> }
+
+view CellarScreen(number: Int) at "/cellars/{number}" { <Numbered number={number}/> }
+
+view Numbered(number: Int) {
+  if 1 <= number <= levels.size {
+    level = levels[number - 1]
+    <Play
+      puzzle={level.puzzle() else panic("a cellar's solution doesn't solve it")}
+      place="Cellar {number} of {levels.size} · {level.chapter.title}"
+      name={level.name}
+      tip={level.tip}
+    />
+  } else {
+    <Lost/>
+  }
 }
 
-view Page(cellar: Int = 1) at "/" in Layout {
-  if levels.get(cellar - 1)?.puzzle() is some(puzzle) {
-    <Stage room={puzzle.start.room} id="board" role="img" aria-label="The cellar">
-      <Scene cellar={puzzle.start}/>
-    </Stage>
-  }
+view NotFound() at else { <Lost/> }
+
+view Lost() {
+  <Shell name="No such cellar">
+    <main>
+      <Heading above="Wrong door" name="There's no such cellar"/>
+      <a class="button primary" href="/">"Back to work"</a>
+    </main>
+  </Shell>
 }

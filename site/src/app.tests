@@ -4,7 +4,7 @@ import ./reading { drawn }
 with test_tabs
 
 test "a cellar is drawn as its plan says" {
-  tab = open_tab("/?cellar=6")
+  tab = open_tab("/cellars/6")
   expect drawn(tab, "porter") == ["0,3"]
   expect drawn(tab, "block") == ["1,1 3", "3,1 1"]
   expect drawn(tab, "shelf") == ["4,1 ≤2"]
@@ -13,7 +13,7 @@ test "a cellar is drawn as its plan says" {
 }
 
 test "a spill is drawn with the moves that it has left" {
-  tab = open_tab("/?cellar=3")
+  tab = open_tab("/cellars/3")
   expect drawn(tab, "splash") == ["3,1", "4,1", "5,1", "6,1"]
   expect drawn(tab, "countdown") == ["3,1 6", "4,1 6", "5,1 6", "6,1 6"]
 }

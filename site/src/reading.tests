@@ -1,5 +1,6 @@
-// Reads the picture back, so that a test can compare what's drawn with what should be.
+// What the page tests share: playing moves, and reading back what's drawn.
 import test_tabs { BrowserTab, css }
+import ./rules/helpers { moves_of }
 
 // Each thing of a class, as "column,row" followed by its text, in reading order.
 pub fn drawn(tab: BrowserTab, class: Str) -> List<Text> {
@@ -16,3 +17,12 @@ pub fn drawn(tab: BrowserTab, class: Str) -> List<Text> {
 
   panic("a {class} is drawn off the squares")
 }
+
+// Presses the arrow keys for some moves, such as "RRU".
+pub fn play(tab: BrowserTab, letters: Str) {
+  for direction in moves_of(letters) { tab.press(direction.name) }
+}
+
+pub fn text_of(tab: BrowserTab, selector: Str) -> Text { tab.texts(css(selector)).join(" | ") }
+pub fn status(tab: BrowserTab) -> Text { text_of(tab, ".message p") }
+pub fn move_count(tab: BrowserTab) -> Int? { text_of(tab, "#moves").to_int() }

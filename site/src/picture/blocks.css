@@ -13,6 +13,14 @@
 .seal circle { fill: #2c7d46; stroke: white; stroke-width: 3 }
 .seal path { fill: none; stroke: white; stroke-width: 4; stroke-linecap: round }
 
+.landing { animation: foresee 0.25s 0.25s backwards }
+.landing rect { fill: #173a50cc; stroke: var(--ice); stroke-width: 4; stroke-dasharray: 10 8 }
+.landing text { fill: var(--ice); font-size: 28px }
+
+@keyframes foresee {
+  from { opacity: 0 }
+}
+
 @keyframes stamp {
   from { opacity: 0; transform: scale(2.5) }
 }

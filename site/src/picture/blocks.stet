@@ -1,6 +1,6 @@
 // The drawings of ice.
 import ../rules/ice { Block }
-import ./geometry { square_size }
+import ./geometry { placement, square_size }
 
 // The cube is drawn at the size of the largest block, and scaled down for the others.
 fn scale_of(size: Int) -> F64 {
@@ -45,5 +45,20 @@ pub view IceBlock(block: Block, is_delivered: Bool, slide_time: Duration) {
         <path d="M26-33l5 6l9-11"/>
       </g>
     }
+  </g>
+}
+
+// An outline of where a block would stop, and the size that it would be.
+pub view Landing(block: Block) {
+  <g class="landing" transform={placement(block.at)}>
+    <rect
+      x="-44"
+      y="-47"
+      width="88"
+      height="92"
+      rx="14"
+      transform="scale({scale_of(max(block.size, 1))})"
+    />
+    <text y="9">{block.size}</text>
   </g>
 }

@@ -8,8 +8,8 @@ pub view Puddles(water: Water, splashed_from: Square? = none) {
   <g class="water">
     for (square, moves_left) in water.puddles() key "{square.x} {square.y}" {
       <Splash square={square} distance={splashed_from?.distance_to(square) else 0}>
-        if water.is_wet(square.next(:right)) { <path d="M10-26q40 14 80 0v52q-40-14-80 0z"/> }
-        if water.is_wet(square.next(:down)) { <path d="M-26 10q14 40 0 80h52q-14-40 0-80z"/> }
+        if water.is_wet(square.next(:right)) { <path d="M21-27q29 12 58 0v54q-29-12-58 0z"/> }
+        if water.is_wet(square.next(:down)) { <path d="M-27 21q12 29 0 58h54q-12-29 0-58z"/> }
         <Puddle
           fullness={F64(moves_left) / F64(water.drying_time)}
           quarter_turns={variety(square, 4)}
@@ -34,7 +34,7 @@ pub view Puddle(fullness: F64, quarter_turns: Int) {
     style.transform="rotate({quarter_turns * 90}deg) scale({0.66 + 0.38 * fullness})"
     d="M-43-8q-4-32 24-32q14 2 24-2q34-4 36 24q-1 12 2 22q2 34-26 36q-12-2-24 2q-34 2-34-26q2-12-2-24z"
   />
-  <path class="ripple" d="M-20-8q6-11 19-12M-6 16q8 2 14-3"/>
+  <path class="ripple" d="M-18-7q6-10 18-11M-6 16q8 2 14-3"/>
 }
 
 pub view Countdowns(water: Water) {

@@ -13,11 +13,17 @@ import ./scenery { Ground, Lanterns, Shelf }
 pub view Stage(room: Room, children: view(), ...svg) {
   live frame = frame_of(room)
 
-  <svg viewBox="{@frame.left} {@frame.top} {@frame.width} {@frame.height}" ...>
-    <Ground room={room}/>
-    <Lanterns room={room}/>
-    children()
-  </svg>
+  <div class="stage">
+    <svg
+      viewBox="{@frame.left} {@frame.top} {@frame.width} {@frame.height}"
+      style.--shape={F64(@frame.width) / F64(@frame.height)}
+      ...
+    >
+      <Ground room={room}/>
+      <Lanterns room={room}/>
+      children()
+    </svg>
+  </div>
 }
 
 pub view Scene(cellar: Cellar, facing: Direction = :down) {

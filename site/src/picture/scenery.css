@@ -19,7 +19,7 @@
 .grain { fill: none; stroke: #3a201077; stroke-width: 2 }
 .hoop { fill: none; stroke: #352c29; stroke-width: 6 }
 
-.hollow { fill: #3f2712; stroke: #ffcd62; stroke-width: 5; stroke-dasharray: 6.5 3.5 }
+.hollow { fill: #3f2712; stroke: #ffcd62; stroke-width: 6 }
 .straw { stroke: #a5762a; stroke-width: 2.5; stroke-linecap: round }
 .stencil { fill: #ffcd62; font-size: 48px }
 

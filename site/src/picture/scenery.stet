@@ -1,7 +1,7 @@
 // The drawings of things that stay put.
 import ../rules/grid { Direction, Square }
 import ../rules/room { Room, shelf_clearance }
-import ./geometry { frame_of, placement, variety }
+import ./geometry { placement, variety }
 
 // The patterns and gradients that every picture shares. The page draws this once.
 pub view Paints() {
@@ -39,15 +39,8 @@ fn is_masonry(room: Room, square: Square) -> Bool {
 }
 
 pub view Ground(room: Room) {
-  live frame = frame_of(room)
-
-  <rect
-    x={@frame.left}
-    y={@frame.top}
-    width={@frame.width}
-    height={@frame.height}
-    fill="url(#masonry)"
-  />
+  // The masonry runs far past the room, to fill a stage of any shape.
+  <rect x="-2000" y="-2000" width="5000" height="5000" fill="url(#masonry)"/>
   for i, square in room.squares() key i {
     if not is_masonry(room, square) {
       <g transform={placement(square)}>
@@ -92,7 +85,7 @@ pub view Barrel() {
 
 pub view Bay(size: Int, ...g) {
   <g class="bay" ...>
-    <rect class="hollow" x="-43" y="-43" width="86" height="86" rx="7" pathLength="120"/>
+    <rect class="hollow" x="-43" y="-43" width="86" height="86" rx="7"/>
     <path
       class="straw"
       d="M-35-22l13-11M-34-31l15 4M20-35l14 12M24-23l10-10M-35 22l12 12M-33 32l14-6M19 34l15-11M25 22l8 12"

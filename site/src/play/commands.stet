@@ -1,0 +1,30 @@
+// What the keys do.
+import widgets/shortcuts { Command }
+import ../rules/grid { Direction }
+
+pub type Order = move(Direction) | undo | redo | restart
+
+const move_keys: List<Command<Order>> = [
+  Command { id: :move(:up), label: "Move up", keys: "up" },
+  Command { id: :move(:down), label: "Move down", keys: "down" },
+  Command { id: :move(:left), label: "Move left", keys: "left" },
+  Command { id: :move(:right), label: "Move right", keys: "right" },
+  Command { id: :move(:up), label: "Move up", keys: "w" },
+  Command { id: :move(:down), label: "Move down", keys: "s" },
+  Command { id: :move(:left), label: "Move left", keys: "a" },
+  Command { id: :move(:right), label: "Move right", keys: "d" },
+]
+
+pub const tool_keys: List<Command<Order>> = [
+  Command { id: :undo, label: "Undo", keys: "z" },
+  Command { id: :redo, label: "Redo", keys: "y" },
+  Command { id: :restart, label: "Restart", keys: "r" },
+]
+
+// These are what people try out of habit.
+const editor_keys: List<Command<Order>> = [
+  Command { id: :undo, label: "Undo", keys: "mod+z" },
+  Command { id: :redo, label: "Redo", keys: "mod+shift+z" },
+]
+
+pub const all_keys: List<Command<Order>> = move_keys + tool_keys + editor_keys

@@ -1,0 +1,55 @@
+// The screen on which any cellar is played.
+import icons { Icon }
+import widgets/shortcuts
+import ../rules/puzzle { Puzzle }
+import ../shell { Heading, Shell }
+import ./board { Board }
+import ./commands { Order, all_keys }
+import ./docket { Docket }
+import ./session { session }
+import ./status { Status }
+
+pub view Play(puzzle: Puzzle, place: Str, name: Str, tip: Str) {
+  live game = session(puzzle)
+  var listener = shortcuts.Listener()
+
+  fn obey(order: Order) {
+    match order {
+      :move(direction) => @game.move(direction)
+      :undo => @game.take_back()
+      :redo => @game.redo()
+      :restart => @game.restart()
+    }
+  }
+
+  <Shell
+    name={name}
+    on.keydown={if @listener.press(event, all_keys) is some(order) { obey(order) }}
+  >
+    <main class="bench">
+      <Heading above={place} name={name}/>
+      <div class="scene">
+        <Board game={@game}/>
+        <Status game={@game} tip={tip}/>
+      </div>
+      <aside>
+        <Docket attempt={@game.attempt} par={puzzle.par()}/>
+        <Tools game={@game} on.order={obey(value)}/>
+      </aside>
+    </main>
+  </Shell>
+}
+
+view Tools(game: session, on.order: Order) {
+  <div class="tools">
+    <button disabled={not game.can_undo} on.click={on.order(:undo)}>
+      <Icon name={icons.undo_2}/>"Undo"
+    </button>
+    <button disabled={not game.can_redo} on.click={on.order(:redo)}>
+      <Icon name={icons.redo_2}/>"Redo"
+    </button>
+    <button disabled={game.attempt.moves.is_empty()} on.click={on.order(:restart)}>
+      <Icon name={icons.rotate_ccw}/>"Restart"
+    </button>
+  </div>
+}

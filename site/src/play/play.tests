@@ -1,0 +1,82 @@
+import test_tabs { open_tab }
+import ../reading { drawn, move_count, play, status, text_of }
+
+with test_tabs
+
+test "a push moves the porter, shrinks the block and leaves a trail that dries" {
+  tab = open_tab("/")
+  expect text_of(tab, "#par") == "6" and tab.is_visible("Trails last 6 moves")
+  play(tab, "RRR")
+  expect drawn(tab, "porter") == ["3,1"] and drawn(tab, "block") == ["4,1 3"]
+  expect drawn(tab, "countdown") == ["2,1 5", "3,1 6", "4,1 6"]
+  play(tab, "LRLRL")
+  expect drawn(tab, "countdown") == ["3,1 1", "4,1 1"] and move_count(tab) == 8
+  play(tab, "R")
+  expect drawn(tab, "splash") == []
+}
+
+test "an outline shows where each block would stop, and the push bears it out" {
+  tab = open_tab("/cellars/5")
+  expect drawn(tab, "landing") == ["3,1 1"]
+  play(tab, "LLULLLD")
+  expect drawn(tab, "landing") == ["5,1 3"] and drawn(tab, "block") == ["1,1 4"]
+  play(tab, "R")
+  expect drawn(tab, "landing") == [] and drawn(tab, "block") == ["5,1 3"]
+}
+
+test "a refused move is explained, and isn't counted" {
+  tab = open_tab("/cellars/2")
+  play(tab, "RR")
+  expect status(tab) == "That bay takes size 1, and this block would arrive at size 3."
+  expect move_count(tab) == 1
+  tab.press("z")
+  expect move_count(tab) == 0 and status(tab).starts_with("A bay turns away")
+}
+
+test "the player is told when too much has melted" {
+  tab = open_tab("/")
+  play(tab, "RRR")
+  expect status(tab).starts_with("Every push melts")
+
+  // A loose 2 is already too small, since the push into the bay would cost it a layer.
+  play(tab, "R")
+  expect status(tab) == "Too much has melted to fill the order. Undo, or restart."
+}
+
+test "the delivery note ticks off each bay" {
+  tab = open_tab("/cellars/14")
+  expect text_of(tab, ".docket li") == "Size 4 waiting | Size 2 waiting"
+  play(tab, "LLRUULDLLDRURRRDL")
+  expect text_of(tab, ".docket li") == "Size 4 waiting | Size 2 delivered"
+}
+
+test "undo takes back a move or a restart, and a new move ends redo" {
+  tab = open_tab("/")
+  expect tab.is_disabled("Undo") and tab.is_disabled("Restart")
+  for key in ["d", "d", "w"] { tab.press(key) }
+  tab.click("Restart")
+  tab.press("r")
+  expect move_count(tab) == 0
+  tab.click("Undo")
+  expect move_count(tab) == 3
+  tab.click("Undo")
+  tab.click("Undo")
+  tab.click("Redo")
+  expect move_count(tab) == 2
+  tab.press("a")
+  expect move_count(tab) == 3 and tab.is_disabled("Redo")
+}
+
+test "a cellar that's solved takes no more moves" {
+  tab = open_tab("/")
+  play(tab, "RRRURDLL")
+  expect move_count(tab) == 6
+}
+
+test "an address with no cellar says so" {
+  tab = open_tab(each("/cellars/0", "/cellars/21", "/cellars/x", "/attic"))
+  expect tab.is_visible("There's no such cellar")
+  tab.click("Back to work")
+  play(tab, "R")
+  expect move_count(tab) == 1
+}

@@ -1,0 +1,33 @@
+// The line under the cellar, which says what's going on.
+import ../rules/ice { Obstacle }
+import ../rules/room { shelf_clearance }
+import ../rules/solver { lacks_ice }
+import ./session { session }
+
+fn explain(obstacle: Obstacle) -> Text {
+  match obstacle {
+    :stops_porter(:shelf) => "You don't fit under the shelf."
+    :stops_porter(_) => "There's no way through there."
+    :stops_block(:bay(marked), 0) => "That bay takes size {marked}, and this block would melt away."
+    :stops_block(:bay(marked), size) =>
+      "That bay takes size {marked}, and this block would arrive at size {size}."
+    :stops_block(:shelf, size) =>
+      "The shelf clears size {shelf_clearance}, and this block would still be size {size}."
+    :stops_block(_, _) => "The ice has nowhere to go."
+    :delivered_block => "A block that's been delivered stays put."
+  }
+}
+
+pub view Status(game: session, tip: Str) {
+  <div class="message" role="status">
+    if game.is_solved {
+      <p>"Delivered in {game.attempt.moves.size.with_noun("move", "moves")}!"</p>
+    } else if game.refusal is some((_, obstacle)) {
+      <p class="trouble">{explain(obstacle)}</p>
+    } else if lacks_ice(game.attempt.cellar) {
+      <p class="trouble">"Too much has melted to fill the order. Undo, or restart."</p>
+    } else {
+      <p>{tip}</p>
+    }
+  </div>
+}

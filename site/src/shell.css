@@ -1,0 +1,16 @@
+.frame { max-width: 78rem; margin: auto; padding: 0 1.5rem 1rem; background: none; color: inherit; outline: none }
+
+header { display: flex; flex-wrap: wrap; gap: 0 0.3rem; align-items: center; min-height: 3.6rem; border-bottom: 1px solid var(--edge) }
+.name { display: flex; gap: 0.6rem; align-items: center; margin-right: auto; color: var(--ice); font: 700 1.2rem var(--font-heading); text-decoration: none }
+.name img { width: 1.5em }
+
+hgroup { display: block; margin: 1rem 0 0.7rem }
+hgroup p { margin: 0; color: var(--amber); font-size: 0.78rem; font-weight: 600; letter-spacing: 0.1em; text-transform: uppercase }
+h1 { margin: 0; font-size: 2rem; line-height: 1.15 }
+
+@media (max-width: 52rem) {
+  .frame { padding: 0 0.7rem 1rem }
+  .name { min-height: 2.8rem; font-size: 1.05rem }
+  hgroup { margin: 0.6rem 0 0.5rem }
+  h1 { font-size: 1.45rem }
+}

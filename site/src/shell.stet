@@ -1,0 +1,18 @@
+// The frame round every screen. Each screen draws it as its outermost element, so that the screen's
+// keys still work after a click in the top bar.
+import ./picture/scenery { Paints }
+
+pub view Shell(name: Str, children: view(), ...div) {
+  <div class="frame dark" ...>
+    <title>"{name} · The Shrinking Ice Blocks"</title>
+    <Paints/>
+    <header>
+      <a class="name" href="/"><img src="/icon.svg" alt=""/>"The Shrinking Ice Blocks"</a>
+    </header>
+    children()
+  </div>
+}
+
+pub view Heading(above: Str, name: Str) {
+  <hgroup><p>{above}</p><h1>{name}</h1></hgroup>
+}
