@@ -1,33 +1,14 @@
-// The page's addresses.
-import ./play/play { Play }
-import ./rules/campaign { levels }
-import ./shell { Heading, Shell }
+// The page's front door. Each other screen gives its own address.
+import ./directory
+import ./numbered { Numbered }
+import ./progress
+import ./shell { Lost }
 
-view Page() at "/" { <Numbered number={1}/> }
+view Page() at "/" {
+  // This is a var so that the cellar stays on the screen once it's solved.
+  var number = progress.first_unsolved() else 1
 
-view CellarScreen(number: Int) at "/cellars/{number}" { <Numbered number={number}/> }
-
-view Numbered(number: Int) {
-  if 1 <= number <= levels.size {
-    level = levels[number - 1]
-    <Play
-      puzzle={level.puzzle() else panic("a cellar's solution doesn't solve it")}
-      place="Cellar {number} of {levels.size} · {level.chapter.title}"
-      name={level.name}
-      tip={level.tip}
-    />
-  } else {
-    <Lost/>
-  }
+  <Numbered number={@number}/>
 }
 
 view NotFound() at else { <Lost/> }
-
-view Lost() {
-  <Shell name="No such cellar">
-    <main>
-      <Heading above="Wrong door" name="There's no such cellar"/>
-      <a class="button primary" href="/">"Back to work"</a>
-    </main>
-  </Shell>
-}

@@ -4,6 +4,10 @@ header { display: flex; flex-wrap: wrap; gap: 0 0.3rem; align-items: center; min
 .name { display: flex; gap: 0.6rem; align-items: center; margin-right: auto; color: var(--ice); font: 700 1.2rem var(--font-heading); text-decoration: none }
 .name img { width: 1.5em }
 
+nav { display: flex; gap: 0.2rem }
+nav a { display: flex; gap: 0.4rem; align-items: center; padding: 0.5rem 0.7rem; border-radius: 8px; color: var(--faded); font-weight: 600; text-decoration: none }
+nav a:hover { background: #ffffff12; color: var(--paper) }
+
 hgroup { display: block; margin: 1rem 0 0.7rem }
 hgroup p { margin: 0; color: var(--amber); font-size: 0.78rem; font-weight: 600; letter-spacing: 0.1em; text-transform: uppercase }
 h1 { margin: 0; font-size: 2rem; line-height: 1.15 }
@@ -11,6 +15,8 @@ h1 { margin: 0; font-size: 2rem; line-height: 1.15 }
 @media (max-width: 52rem) {
   .frame { padding: 0 0.7rem 1rem }
   .name { min-height: 2.8rem; font-size: 1.05rem }
+  nav { order: 1; justify-content: space-between; width: 100% }
+  nav a { padding-inline: 0.2rem; font-size: 0.85rem }
   hgroup { margin: 0.6rem 0 0.5rem }
   h1 { font-size: 1.45rem }
 }

@@ -1,5 +1,6 @@
 // The frame round every screen. Each screen draws it as its outermost element, so that the screen's
 // keys still work after a click in the top bar.
+import icons { Icon }
 import ./picture/scenery { Paints }
 
 pub view Shell(name: Str, children: view(), ...div) {
@@ -8,6 +9,9 @@ pub view Shell(name: Str, children: view(), ...div) {
     <Paints/>
     <header>
       <a class="name" href="/"><img src="/icon.svg" alt=""/>"The Shrinking Ice Blocks"</a>
+      <nav>
+        <a href="/cellars"><Icon name={icons.layout_grid}/>"Cellars"</a>
+      </nav>
     </header>
     children()
   </div>
@@ -15,4 +19,13 @@ pub view Shell(name: Str, children: view(), ...div) {
 
 pub view Heading(above: Str, name: Str) {
   <hgroup><p>{above}</p><h1>{name}</h1></hgroup>
+}
+
+pub view Lost() {
+  <Shell name="No such cellar">
+    <main>
+      <Heading above="Wrong door" name="There's no such cellar"/>
+      <a class="button primary" href="/">"Back to work"</a>
+    </main>
+  </Shell>
 }

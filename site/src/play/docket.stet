@@ -2,7 +2,7 @@
 import icons { Icon }
 import ../rules/attempt { Attempt }
 
-pub view Docket(attempt: Attempt, par: Int) {
+pub view Docket(attempt: Attempt, par: Int, best: Int?) {
   live room = attempt.cellar.room
 
   <section class="docket" aria-label="Delivery note">
@@ -17,6 +17,12 @@ pub view Docket(attempt: Attempt, par: Int) {
     <dl>
       <div><dt>"Moves"</dt><dd id="moves">{attempt.moves.size}</dd></div>
       <div><dt>"Par"</dt><dd id="par">{par}</dd></div>
+      <div>
+        <dt>"Best"</dt>
+        <dd id="best">
+          if best is some(moves) { {moves} } else { "–" }
+        </dd>
+      </div>
     </dl>
     <p>"Trails last {attempt.cellar.water.drying_time.with_noun("move", "moves")}"</p>
   </section>

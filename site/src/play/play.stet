@@ -1,6 +1,7 @@
 // The screen on which any cellar is played.
 import icons { Icon }
 import widgets/shortcuts
+import ../progress
 import ../rules/puzzle { Puzzle }
 import ../shell { Heading, Shell }
 import ./board { Board }
@@ -8,9 +9,21 @@ import ./commands { Order, all_keys }
 import ./docket { Docket }
 import ./session { session }
 import ./status { Status }
+import ./victory { Victory }
 
-pub view Play(puzzle: Puzzle, place: Str, name: Str, tip: Str) {
-  live game = session(puzzle)
+// The best result is kept under `saved_as`, if there is one. The children are the ways to go on
+// after a win.
+pub view Play(
+  puzzle: Puzzle,
+  place: Str,
+  name: Str,
+  tip: Str,
+  saved_as: Str? = none,
+  children: view(),
+) {
+  live game =
+    session(puzzle, on.solve: if saved_as is some(cellar) { progress.record(cellar, value) })
+  live best = if saved_as is some(cellar) { progress.best(cellar) } else { none }
   var listener = shortcuts.Listener()
 
   fn obey(order: Order) {
@@ -31,9 +44,12 @@ pub view Play(puzzle: Puzzle, place: Str, name: Str, tip: Str) {
       <div class="scene">
         <Board game={@game}/>
         <Status game={@game} tip={tip}/>
+        if @game.is_solved {
+          <Victory moves={@game.attempt.moves.size} par={puzzle.par()}>children()</Victory>
+        }
       </div>
       <aside>
-        <Docket attempt={@game.attempt} par={puzzle.par()}/>
+        <Docket attempt={@game.attempt} par={puzzle.par()} best={@best}/>
         <Tools game={@game} on.order={obey(value)}/>
       </aside>
     </main>

@@ -5,7 +5,8 @@ import ../rules/grid { Direction }
 import ../rules/ice { Obstacle }
 import ../rules/puzzle { Puzzle }
 
-pub helper session(puzzle: Puzzle) {
+// `on.solve` is sent the number of moves that it took.
+pub helper session(puzzle: Puzzle, on.solve: Int) {
   pub var attempt = Attempt(puzzle)
   var history = undo.History<Attempt>.new()
 
@@ -26,6 +27,7 @@ pub helper session(puzzle: Puzzle) {
     }
 
     go_to(next)
+    if @is_solved { on.solve(next.moves.size) }
   }
 
   // Starting over is a step like any other, so Undo takes it back.

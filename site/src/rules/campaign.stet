@@ -20,7 +20,11 @@ pub data Level {
   solution: Text,
 }
 
-pub fn Level.puzzle(self) -> Puzzle? {
+pub fn Level.puzzle(self) -> Puzzle {
+  @issued() else panic("a numbered cellar's solution doesn't solve it")
+}
+
+fn Level.issued(self) -> Puzzle? {
   plan = try Plan.parse(@plan, @drying_time)
   issue(try plan.cellar(), try parse_moves(@solution))
 }

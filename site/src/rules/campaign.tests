@@ -4,7 +4,7 @@ import ./solver { solve }
 test "each cellar is issued, and its par can't be beaten" {
   set_time_limit(2m)
   level = levels[each(0..levels.size)]
-  puzzle = level.puzzle() else panic("{level.name} wasn't issued")
+  puzzle = level.puzzle()
   :solvable(shortest) = solve(puzzle.start, 40_000) else panic("{level.name} wasn't solved")
   expect shortest.size == puzzle.par()
 }
