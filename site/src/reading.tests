@@ -26,3 +26,14 @@ pub fn play(tab: BrowserTab, letters: Str) {
 pub fn text_of(tab: BrowserTab, selector: Str) -> Text { tab.texts(css(selector)).join(" | ") }
 pub fn status(tab: BrowserTab) -> Text { text_of(tab, ".message p") }
 pub fn move_count(tab: BrowserTab) -> Int? { text_of(tab, "#moves").to_int() }
+
+// Puts the pointer near a square's top left corner, where a slip in the scaling would show.
+pub fn point_at_square(tab: BrowserTab, x: Int, y: Int) {
+  tab.point_at(css("#board"), F64(x * 100 - 44), F64(y * 100 - 44))
+}
+
+pub fn click_square(tab: BrowserTab, x: Int, y: Int) {
+  point_at_square(tab, x, y)
+  tab.pointer_down()
+  tab.pointer_up()
+}

@@ -1,6 +1,7 @@
 // Where things go in the picture of a cellar. Each thing is drawn round the center of its square.
 import random
 import ../rules/grid { Square }
+import ../rules/plan { max_side }
 import ../rules/room { Room }
 
 pub const square_size = 100
@@ -18,6 +19,19 @@ pub fn frame_of(room: Room) -> Frame {
     width: room.width() * square_size + 2 * side_margin,
     height: room.height() * square_size + top_margin + side_margin,
   }
+}
+
+// The square at a point, which is given as fractions of the picture's width and height.
+pub fn square_at(across: F64, down: F64, room: Room) -> Square {
+  frame = frame_of(room)
+  Square {
+    x: nearest_center(F64(frame.left) + across * F64(frame.width)),
+    y: nearest_center(F64(frame.top) + down * F64(frame.height)),
+  }
+}
+
+fn nearest_center(position: F64) -> Int {
+  (position / F64(square_size)).round().to_int_clamped(-1, max_side)
 }
 
 pub fn placement(square: Square) -> Text {

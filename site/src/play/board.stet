@@ -1,10 +1,49 @@
-// The cellar as the player sees it.
+// The cellar as the player sees it, which takes taps and swipes.
 import ../picture/blocks { Landing }
+import ../picture/geometry { square_at }
 import ../picture/scene { Scene, Stage }
+import ../rules/grid { Direction }
 import ./session { session }
 
+// A pointer that moves fewer pixels than this has tapped.
+const shortest_swipe = 24.0
+
+fn swipe_direction(across: F64, down: F64) -> Direction? {
+  if max(across.abs(), down.abs()) < shortest_swipe { return none }
+  if across.abs() > down.abs() {
+    return if across > 0.0 { :right } else { :left }
+  }
+
+  if down > 0.0 { :down } else { :up }
+}
+
 pub view Board(game: session) {
-  <Stage room={game.attempt.cellar.room} id="board" role="img" aria-label="The cellar">
+  live room = game.attempt.cellar.room
+  var press: PointerEvent? = none
+
+  fn release(event: PointerEvent) {
+    if @press?.id != event.id { return }
+    start = @press.take() else return
+    if swipe_direction(event.x - start.x, event.y - start.y) is some(direction) {
+      game.move(direction)
+    } else {
+      game.walk_to(square_at(start.x / start.width, start.y / start.height, @room))
+    }
+  }
+
+  <Stage
+    room={@room}
+    id="board"
+    role="img"
+    aria-label="The cellar"
+    style.touch-action="none"
+    style.cursor="pointer"
+    on.pointerdown={if event.button == 0 { @press = event }}
+    // With this, a swipe that ends outside the picture is still heard.
+    on.pointermove={}
+    on.pointerup={release(event)}
+    on.pointercancel={@press = none}
+  >
     <Scene cellar={game.attempt.cellar} facing={game.facing}/>
     if not game.is_solved {
       for block in game.attempt.forecast() key "{block.at.x} {block.at.y} {block.size}" {

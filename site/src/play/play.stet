@@ -7,6 +7,7 @@ import ../shell { Heading, Shell }
 import ./board { Board }
 import ./commands { Order, all_keys }
 import ./docket { Docket }
+import ./pad { Pad }
 import ./session { session }
 import ./status { Status }
 import ./victory { Victory }
@@ -51,6 +52,7 @@ pub view Play(
       <aside>
         <Docket attempt={@game.attempt} par={puzzle.par()} best={@best}/>
         <Tools game={@game} on.order={obey(value)}/>
+        <Pad on.move={@game.move(value)}/>
       </aside>
     </main>
   </Shell>

@@ -1,28 +1,64 @@
 // The state of a cellar that's being played.
 import extra/undo
 import ../rules/attempt { Attempt }
-import ../rules/grid { Direction }
+import ../rules/grid { Direction, Square }
 import ../rules/ice { Obstacle }
 import ../rules/puzzle { Puzzle }
+import ../rules/route { route_to }
+
+const walking_pace = 120ms
+
+pub type Refusal = blocked(Direction, Obstacle) | distant_block | no_route
 
 // `on.solve` is sent the number of moves that it took.
 pub helper session(puzzle: Puzzle, on.solve: Int) {
   pub var attempt = Attempt(puzzle)
   var history = undo.History<Attempt>.new()
 
-  // The last move, if it was refused.
-  pub var refusal: (Direction, Obstacle)? = none
+  // Why the player's last request did nothing.
+  pub var refusal: Refusal? = none
 
-  pub live facing = @refusal?.0 else @attempt.moves.last() else Direction.down
+  pub live facing = if @refusal is some(:blocked(direction, _)) {
+    direction
+  } else {
+    @attempt.moves.last() else Direction.down
+  }
+
   pub live is_solved = @attempt.cellar.is_solved()
   pub live can_undo = @history.can_undo()
   pub live can_redo = @history.can_redo()
 
   pub fn move(direction: Direction) {
+    interrupt()
+    step(direction)
+  }
+
+  pub fn walk_to(square: Square) {
+    interrupt()
+    cellar = @attempt.cellar
+    if Direction.all.first_where(it => cellar.porter.next(it) == square) is some(direction) {
+      step(direction)
+    } else if route_to(square, cellar) is some(route) {
+      walk(route)
+    } else {
+      @refusal = if cellar.block_at(square) is none { :no_route } else { :distant_block }
+    }
+  }
+
+  action walk(route: List<Direction>) {
+    restart if running
+
+    for direction in route {
+      step(direction)
+      await sleep(walking_pace)
+    }
+  }
+
+  fn step(direction: Direction) {
     if @is_solved { return }
     var next = copy @attempt
     next.move(direction) catch obstacle {
-      @refusal = (direction, obstacle)
+      @refusal = :blocked(direction, obstacle)
       return
     }
 
@@ -31,20 +67,27 @@ pub helper session(puzzle: Puzzle, on.solve: Int) {
   }
 
   // Starting over is a step like any other, so Undo takes it back.
-  pub fn restart() { go_to(Attempt(puzzle)) }
+  pub fn restart() {
+    interrupt()
+    go_to(Attempt(puzzle))
+  }
 
   pub fn take_back() {
-    @refusal = none
+    interrupt()
     @history.undo(edit @attempt)
   }
 
   pub fn redo() {
-    @refusal = none
+    interrupt()
     @history.redo(edit @attempt)
   }
 
-  fn go_to(next: Attempt) {
+  pub fn interrupt() {
+    walk.stop()
     @refusal = none
+  }
+
+  fn go_to(next: Attempt) {
     if next.moves == @attempt.moves { return }
     @history.record(@attempt)
     @attempt = next

@@ -2,9 +2,17 @@
 import ../rules/ice { Obstacle }
 import ../rules/room { shelf_clearance }
 import ../rules/solver { lacks_ice }
-import ./session { session }
+import ./session { Refusal, session }
 
-fn explain(obstacle: Obstacle) -> Text {
+fn explain(refusal: Refusal) -> Text {
+  match refusal {
+    :blocked(_, obstacle) => describe(obstacle)
+    :distant_block => "Stand beside a block to push it."
+    :no_route => "You can't walk there."
+  }
+}
+
+fn describe(obstacle: Obstacle) -> Text {
   match obstacle {
     :stops_porter(:shelf) => "You don't fit under the shelf."
     :stops_porter(_) => "There's no way through there."
@@ -22,8 +30,8 @@ pub view Status(game: session, tip: Str) {
   <div class="message" role="status">
     if game.is_solved {
       <p>"Delivered in {game.attempt.moves.size.with_noun("move", "moves")}!"</p>
-    } else if game.refusal is some((_, obstacle)) {
-      <p class="trouble">{explain(obstacle)}</p>
+    } else if game.refusal is some(refusal) {
+      <p class="trouble">{explain(refusal)}</p>
     } else if lacks_ice(game.attempt.cellar) {
       <p class="trouble">"Too much has melted to fill the order. Undo, or restart."</p>
     } else {

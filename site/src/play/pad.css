@@ -1,0 +1,7 @@
+.pad { display: grid; grid-template: ". up ." 2.8rem "left down right" 2.8rem / 3.6rem 3.6rem 3.6rem; gap: 0.35rem; justify-content: center; margin-top: 0.4rem }
+button { height: auto; box-shadow: 0 3px #0008; font-size: 1.2rem; touch-action: manipulation }
+.to-up { grid-area: up }
+.to-down { grid-area: down }
+.to-left { grid-area: left }
+.to-right { grid-area: right }
+p { margin: 0; color: var(--faded); font-size: 0.85rem; text-align: center; text-wrap: balance }
