@@ -26,7 +26,8 @@ pub view Stage(room: Room, children: view(), ...svg) {
   </div>
 }
 
-pub view Scene(cellar: Cellar, facing: Direction = :down) {
+// Its children are drawn over the ice, and under the porter.
+pub view Scene(cellar: Cellar, facing: Direction, children: view()) {
   <Puddles water={cellar.water} splashed_from={cellar.porter}/>
   for i, block in cellar.blocks key i {
     // The porter stands where a pushed block began, so this is how far it has come.
@@ -38,6 +39,7 @@ pub view Scene(cellar: Cellar, facing: Direction = :down) {
     />
   }
   <Shelves room={cellar.room} blocks={cellar.blocks}/>
+  children()
   <Porter at={cellar.porter} facing={facing} is_cheering={cellar.is_solved()}/>
   <Countdowns water={cellar.water}/>
 }

@@ -1,7 +1,9 @@
 // The cellar as the player sees it, which takes taps and swipes.
 import ../picture/blocks { Landing }
+import ../picture/footsteps { Footsteps }
 import ../picture/geometry { square_at }
 import ../picture/scene { Scene, Stage }
+import ../rules/advice { Advice }
 import ../rules/grid { Direction }
 import ./session { session }
 
@@ -17,7 +19,7 @@ fn swipe_direction(across: F64, down: F64) -> Direction? {
   if down > 0.0 { :down } else { :up }
 }
 
-pub view Board(game: session) {
+pub view Board(game: session, advice: Advice?) {
   live room = game.attempt.cellar.room
   var press: PointerEvent? = none
 
@@ -44,7 +46,11 @@ pub view Board(game: session) {
     on.pointerup={release(event)}
     on.pointercancel={@press = none}
   >
-    <Scene cellar={game.attempt.cellar} facing={game.facing}/>
+    <Scene cellar={game.attempt.cellar} facing={game.facing}>
+      if advice is some(:go(steps)) {
+        <Footsteps start={game.attempt.cellar.porter} steps={steps}/>
+      }
+    </Scene>
     if not game.is_solved {
       for block in game.attempt.forecast() key "{block.at.x} {block.at.y} {block.size}" {
         <Landing block={block}/>

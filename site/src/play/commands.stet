@@ -2,7 +2,7 @@
 import widgets/shortcuts { Command }
 import ../rules/grid { Direction }
 
-pub type Order = move(Direction) | undo | redo | restart
+pub type Order = move(Direction) | undo | redo | restart | hint
 
 const move_keys: List<Command<Order>> = [
   Command { id: :move(:up), label: "Move up", keys: "up" },
@@ -19,6 +19,7 @@ pub const tool_keys: List<Command<Order>> = [
   Command { id: :undo, label: "Undo", keys: "z" },
   Command { id: :redo, label: "Redo", keys: "y" },
   Command { id: :restart, label: "Restart", keys: "r" },
+  Command { id: :hint, label: "Hint", keys: "h" },
 ]
 
 // These are what people try out of habit.

@@ -7,6 +7,7 @@ import ../shell { Heading, Shell }
 import ./board { Board }
 import ./commands { Order, all_keys }
 import ./docket { Docket }
+import ./hints { hints }
 import ./pad { Pad }
 import ./session { session }
 import ./status { Status }
@@ -25,6 +26,7 @@ pub view Play(
   live game =
     session(puzzle, on.solve: if saved_as is some(cellar) { progress.record(cellar, value) })
   live best = if saved_as is some(cellar) { progress.best(cellar) } else { none }
+  live foreman = hints(puzzle, @game.attempt.moves)
   var listener = shortcuts.Listener()
 
   fn obey(order: Order) {
@@ -33,6 +35,10 @@ pub view Play(
       :undo => @game.take_back()
       :redo => @game.redo()
       :restart => @game.restart()
+      :hint => {
+        @game.interrupt()
+        if not @game.is_solved { @foreman.ask() }
+      }
     }
   }
 
@@ -43,8 +49,8 @@ pub view Play(
     <main class="bench">
       <Heading above={place} name={name}/>
       <div class="scene">
-        <Board game={@game}/>
-        <Status game={@game} tip={tip}/>
+        <Board game={@game} advice={@foreman.advice}/>
+        <Status game={@game} foreman={@foreman} tip={tip}/>
         if @game.is_solved {
           <Victory moves={@game.attempt.moves.size} par={puzzle.par()}>children()</Victory>
         }
@@ -68,6 +74,11 @@ view Tools(game: session, on.order: Order) {
     </button>
     <button disabled={game.attempt.moves.is_empty()} on.click={on.order(:restart)}>
       <Icon name={icons.rotate_ccw}/>"Restart"
+    </button>
+  </div>
+  <div class="tools">
+    <button disabled={game.is_solved} on.click={on.order(:hint)}>
+      <Icon name={icons.lightbulb}/>"Hint"
     </button>
   </div>
 }

@@ -77,6 +77,14 @@ pub helper session(puzzle: Puzzle, on.solve: Int) {
     @history.undo(edit @attempt)
   }
 
+  // If the history doesn't reach back that far, the start is the nearest place that's safe.
+  pub fn go_back(moves: Int) {
+    interrupt()
+    for _ in 0..moves {
+      if not @history.undo(edit @attempt) { return restart() }
+    }
+  }
+
   pub fn redo() {
     interrupt()
     @history.redo(edit @attempt)

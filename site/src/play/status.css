@@ -11,6 +11,7 @@
 }
 
 p { margin: 0 }
+.directions { color: #b9f5a0 }
 .trouble { color: #ffb089 }
 
 @media (max-width: 52rem) {

@@ -1,7 +1,10 @@
 // The line under the cellar, which says what's going on.
+import ../rules/advice { Advice }
+import ../rules/grid { Direction }
 import ../rules/ice { Obstacle }
 import ../rules/room { shelf_clearance }
 import ../rules/solver { lacks_ice }
+import ./hints { hints }
 import ./session { Refusal, session }
 
 fn explain(refusal: Refusal) -> Text {
@@ -26,16 +29,39 @@ fn describe(obstacle: Obstacle) -> Text {
   }
 }
 
-pub view Status(game: session, tip: Str) {
+pub view Status(game: session, foreman: hints, tip: Str) {
   <div class="message" role="status">
     if game.is_solved {
       <p>"Delivered in {game.attempt.moves.size.with_noun("move", "moves")}!"</p>
     } else if game.refusal is some(refusal) {
       <p class="trouble">{explain(refusal)}</p>
+    } else if foreman.is_thinking {
+      <p>"The foreman is thinking…"</p>
+    } else if foreman.advice is some(advice) {
+      <Hint advice={advice} on.back={game.go_back(value)}/>
     } else if lacks_ice(game.attempt.cellar) {
       <p class="trouble">"Too much has melted to fill the order. Undo, or restart."</p>
     } else {
       <p>{tip}</p>
     }
   </div>
+}
+
+view Hint(advice: Advice, on.back: Int) {
+  match advice {
+    :go(steps) => <p class="directions">{directions(steps)}</p>
+    :go_back(moves) => {
+      <p class="trouble">
+        "There's no way to finish from here. There still was {moves.with_noun("move", "moves")} ago."
+      </p>
+      <button class="primary" on.click={on.back(moves)}>"Go back"</button>
+    }
+    :unsure => <p>"The foreman can't tell from here. Restart, and ask again."</p>
+  }
+}
+
+fn directions(steps: [Direction]) -> Text {
+  push = steps.last() else return "There's nothing left to do."
+  walk = steps[..steps.size - 1].map(direction => direction.name).join(", ")
+  if walk.is_empty() { "Push {push.name}." } else { "Go {walk}, then push {push.name}." }
 }

@@ -7,7 +7,7 @@ pub type Puzzle { pub readonly start: Cellar, pub readonly solution: List<Direct
   claim solves(@solution, @start) and not @start.is_solved()
 
 // The cellar after these moves, or none if one of them is refused.
-pub fn replay(start: Cellar, moves: [Direction]) -> Cellar? {
+fn replay(start: Cellar, moves: [Direction]) -> Cellar? {
   var cellar = start
   for direction in moves {
     cellar.move(direction) catch _ { return none }
@@ -32,3 +32,8 @@ pub fn issue(take start: Cellar, take solution: List<Direction>) -> Puzzle? {
 }
 
 pub fn Puzzle.par(self) -> Int { @solution.size }
+
+// The cellar after some moves, which have to be ones that it allows.
+pub fn Puzzle.after(self, moves: [Direction]) -> Cellar {
+  replay(@start, moves) else panic("one of the moves was refused")
+}

@@ -4,6 +4,9 @@ import ./grid { Direction, Square }
 import ./room { max_layers }
 import ./water { max_drying_time }
 
+// The most positions that the page looks at in one search. No numbered cellar has this many.
+pub const search_limit = 150_000
+
 pub type Verdict = solvable(List<Direction>) | impossible | undecided
 
 // How the search first reached a position. `parent` is the step before, in the list of steps.

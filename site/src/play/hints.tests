@@ -1,0 +1,44 @@
+import test_tabs { BrowserTab, css, open_tab, becomes_true }
+import ../reading { drawn, move_count, play, status }
+
+with test_tabs
+
+fn await_answer(tab: BrowserTab) {
+  expect becomes_true(30s, () => status(tab) != "The foreman is thinking…")
+}
+
+fn hint(tab: BrowserTab) -> Text {
+  tab.click("Hint")
+  await_answer(tab)
+  status(tab)
+}
+
+test "a hint is drawn and told, and shortens as it's followed" {
+  tab = open_tab("/")
+  play(tab, "RRR")
+  expect hint(tab) == "Go up, right, then push down."
+  expect tab.attribute(css("#board polyline"), "points") == "300,100 300,0 400,0"
+  expect drawn(tab, "nudge") == ["4,0"]
+  expect tab.attribute(css(".nudge path"), "transform") == "rotate(90)"
+  play(tab, "UR")
+  expect status(tab) == "Push down."
+  play(tab, "L")
+  expect status(tab).starts_with("Every push melts") and drawn(tab, "nudge") == []
+}
+
+test "a hint in a lost cellar offers the way back" {
+  tab = open_tab("/")
+  play(tab, "RDRULR")
+  expect hint(tab) == "There's no way to finish from here. There still was 3 moves ago."
+  tab.click("Go back")
+  expect move_count(tab) == 3 and hint(tab).starts_with("Go ")
+}
+
+test "a hint that arrives after the player has gone another way isn't shown" {
+  tab = open_tab("/")
+  tab.press("h")
+  expect status(tab) == "The foreman is thinking…"
+  play(tab, "D")
+  await_answer(tab)
+  expect status(tab).starts_with("Every push melts")
+}
