@@ -1,5 +1,5 @@
 .stage {
-  --height: clamp(18rem, 100dvh - 13.6rem, 42rem);
+  --height: var(--stage-height, clamp(18rem, 100dvh - 13.6rem, 42rem));
 
   display: grid;
   place-items: center;

@@ -9,6 +9,7 @@ import ./commands { Order, all_keys }
 import ./docket { Docket }
 import ./hints { hints }
 import ./pad { Pad }
+import ./replay { Replay }
 import ./session { session }
 import ./status { Status }
 import ./victory { Victory }
@@ -27,6 +28,7 @@ pub view Play(
     session(puzzle, on.solve: if saved_as is some(cellar) { progress.record(cellar, value) })
   live best = if saved_as is some(cellar) { progress.best(cellar) } else { none }
   live foreman = hints(puzzle, @game.attempt.moves)
+  var is_watching = false
   var listener = shortcuts.Listener()
 
   fn obey(order: Order) {
@@ -39,6 +41,7 @@ pub view Play(
         @game.interrupt()
         if not @game.is_solved { @foreman.ask() }
       }
+      :watch => @is_watching = true
     }
   }
 
@@ -61,6 +64,9 @@ pub view Play(
         <Pad on.move={@game.move(value)}/>
       </aside>
     </main>
+    if @is_watching {
+      <Replay puzzle={puzzle} on.close={@is_watching = false}/>
+    }
   </Shell>
 }
 
@@ -80,5 +86,6 @@ view Tools(game: session, on.order: Order) {
     <button disabled={game.is_solved} on.click={on.order(:hint)}>
       <Icon name={icons.lightbulb}/>"Hint"
     </button>
+    <button on.click={on.order(:watch)}><Icon name={icons.play}/>"Solution"</button>
   </div>
 }
