@@ -22,6 +22,9 @@ body {
   color: var(--paper);
 }
 
+button:not(.primary, .ghost) { background: #3d2a1f; color: var(--paper) }
+button:not(.primary, .ghost, :disabled):hover { background: #533a2a }
+
 svg text { font-weight: 800; text-anchor: middle; user-select: none }
 
 /* A cellar, with its heading above and its controls beside it. */

@@ -14,7 +14,8 @@
 .seal path { fill: none; stroke: white; stroke-width: 4; stroke-linecap: round }
 
 .landing { animation: foresee 0.25s 0.25s backwards }
-.landing rect { fill: #173a50cc; stroke: var(--ice); stroke-width: 4; stroke-dasharray: 10 8 }
+.landing rect { fill: #2b4352; stroke: var(--ice); stroke-width: 4; stroke-dasharray: 10 8 }
+.tucked { transform: translate(-32px, -32px) scale(0.66) }
 .landing text { fill: var(--ice); font-size: 28px }
 
 @keyframes foresee {

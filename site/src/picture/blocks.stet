@@ -48,17 +48,20 @@ pub view IceBlock(block: Block, is_delivered: Bool, slide_time: Duration) {
   </g>
 }
 
-// An outline of where a block would stop, and the size that it would be.
-pub view Landing(block: Block) {
+// An outline of where a block would stop, and the size that it would be. If another block is there
+// now, the outline is tucked into a corner so as not to hide it.
+pub view Landing(block: Block, is_tucked: Bool) {
   <g class="landing" transform={placement(block.at)}>
-    <rect
-      x="-44"
-      y="-47"
-      width="88"
-      height="92"
-      rx="14"
-      transform="scale({scale_of(max(block.size, 1))})"
-    />
-    <text y="9">{block.size}</text>
+    <g class.tucked={is_tucked}>
+      <rect
+        x="-44"
+        y="-47"
+        width="88"
+        height="92"
+        rx="14"
+        transform="scale({scale_of(if is_tucked { 1 } else { max(block.size, 1) })})"
+      />
+      <text y="10">{block.size}</text>
+    </g>
   </g>
 }

@@ -7,7 +7,7 @@ import ./blocks { IceBlock }
 import ./geometry { frame_of, placement }
 import ./porter { Porter }
 import ./puddles { Countdowns, Puddles }
-import ./scenery { Ground, Lanterns, Shelf }
+import ./scenery { Bay, Ground, Lanterns, Shelf }
 
 // A lit, empty room, with whatever is to be drawn in it.
 pub view Stage(room: Room, children: view(), ...svg) {
@@ -29,6 +29,7 @@ pub view Stage(room: Room, children: view(), ...svg) {
 // Its children are drawn over the ice, and under the porter.
 pub view Scene(cellar: Cellar, facing: Direction, children: view()) {
   <Puddles water={cellar.water} splashed_from={cellar.porter}/>
+  <Bays room={cellar.room}/>
   for i, block in cellar.blocks key i {
     // The porter stands where a pushed block began, so this is how far it has come.
     distance = block.at.distance_to(cellar.porter)
@@ -42,6 +43,12 @@ pub view Scene(cellar: Cellar, facing: Direction, children: view()) {
   children()
   <Porter at={cellar.porter} facing={facing} is_cheering={cellar.is_solved()}/>
   <Countdowns water={cellar.water}/>
+}
+
+pub view Bays(room: Room) {
+  for i, square in room.squares() key i {
+    if room.tile(square) is :bay(size) { <Bay size={size} transform={placement(square)}/> }
+  }
 }
 
 pub view Shelves(room: Room, blocks: [Block]) {

@@ -49,7 +49,6 @@ pub view Ground(room: Room) {
         if is_barrel(room, square) { <Barrel/> }
       </g>
     }
-    if room.tile(square) is :bay(size) { <Bay size={size} transform={placement(square)}/> }
   }
 }
 

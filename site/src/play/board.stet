@@ -53,7 +53,7 @@ pub view Board(game: session, advice: Advice?) {
     </Scene>
     if not game.is_solved {
       for block in game.attempt.forecast() key "{block.at.x} {block.at.y} {block.size}" {
-        <Landing block={block}/>
+        <Landing block={block} is_tucked={game.attempt.cellar.block_at(block.at) is not none}/>
       }
     }
   </Stage>

@@ -1,11 +1,10 @@
 .victory {
   position: absolute;
-  inset: -1.2rem 0 auto;
+  inset: -3rem 1rem auto auto;
   display: flex;
   gap: 1.4rem;
   align-items: center;
   width: fit-content;
-  margin: auto;
   padding: 0.8rem 1.4rem;
   border: 1px solid var(--amber);
   border-radius: 16px;
@@ -23,7 +22,7 @@ p { margin: 0; color: var(--faded) }
 }
 
 @media (max-width: 52rem) {
-  .victory { top: -3.6rem; gap: 0.6rem; justify-content: space-between; width: auto; padding: 0.5rem 0.7rem }
+  .victory { inset: -3.6rem 0 auto; gap: 0.6rem; justify-content: space-between; width: auto; padding: 0.5rem 0.7rem }
   .award, h2 { font-size: 1.15rem }
   p { font-size: 0.8rem }
 }
