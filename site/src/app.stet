@@ -1,5 +1,6 @@
 // The page's front door. Each other screen gives its own address.
 import ./directory
+import ./generated
 import ./numbered { Numbered }
 import ./progress
 import ./shell { Lost }

@@ -11,6 +11,8 @@ pub view Shell(name: Str, children: view(), ...div) {
       <a class="name" href="/"><img src="/icon.svg" alt=""/>"The Shrinking Ice Blocks"</a>
       <nav>
         <a href="/cellars"><Icon name={icons.layout_grid}/>"Cellars"</a>
+        <a href="/daily"><Icon name={icons.calendar}/>"Daily"</a>
+        <a href="/random"><Icon name={icons.dices}/>"Random"</a>
       </nav>
     </header>
     children()

@@ -8,6 +8,15 @@ pub table Direction | letter: Str {
   right             | "R"
 }
 
+pub fn Direction.opposite(self) -> Direction {
+  match self {
+    :up => :down
+    :down => :up
+    :left => :right
+    :right => :left
+  }
+}
+
 // Columns count from the left, and rows from the top.
 pub data Square { x: Int, y: Int }
 

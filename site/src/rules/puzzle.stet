@@ -7,7 +7,7 @@ pub type Puzzle { pub readonly start: Cellar, pub readonly solution: List<Direct
   claim solves(@solution, @start) and not @start.is_solved()
 
 // The cellar after these moves, or none if one of them is refused.
-fn replay(start: Cellar, moves: [Direction]) -> Cellar? {
+pub fn replay(start: Cellar, moves: [Direction]) -> Cellar? {
   var cellar = start
   for direction in moves {
     cellar.move(direction) catch _ { return none }

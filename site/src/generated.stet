@@ -1,0 +1,69 @@
+// The screens for cellars that are made on the spot.
+import locale
+import router
+import worker
+import ./play/play { Play }
+import ./rules/generator { generate }
+import ./rules/puzzle { Puzzle }
+import ./shell { Heading, Lost, Shell }
+
+type Digging = under_way | finished(Puzzle?)
+
+view Daily() at "/daily" {
+  // This is read once, so that midnight doesn't change a cellar that's being played.
+  var day = locale.local_date(Clock.now()) else panic("the clock is off the calendar")
+
+  <Generated
+    seed={@day.year * 10_000 + @day.month * 100 + @day.day}
+    place="The daily cellar"
+    name={locale.date(@day)}
+    saved_as="{@day}"
+  />
+}
+
+view PickRandom() at "/random" {
+  task pick { router.replace("/random/{Random.below(1_000_000)}") }
+
+  <Waiting/>
+}
+
+view RandomCellar(seed: Int) at "/random/{seed}" {
+  <Generated seed={seed} place="A random cellar" name="Order no. {seed}"/>
+}
+
+view Generated(seed: Int, place: Str, name: Str, saved_as: Str? = none) {
+  var digging = Digging.under_way
+
+  task dig {
+    chosen = seed
+    found = await worker.run(() => generate(chosen))
+    @digging = :finished(found else none)
+  }
+
+  match @digging {
+    :under_way => <Waiting/>
+    :finished(none) => <Lost/>
+    :finished(some(puzzle)) => {
+      <Play
+        puzzle={puzzle}
+        place={place}
+        name={name}
+        tip="There's more ice here than was ordered. Spend it well."
+        saved_as={saved_as}
+      >
+        <a class="button primary" href="/random" autofocus>"Dig another"</a>
+      </Play>
+    }
+  }
+}
+
+view Waiting() {
+  <Shell name="Digging">
+    <main>
+      <Heading above="One moment" name="Digging a cellar…"/>
+      <p class="row" role="status">
+        <span class="spinner"></span>"The foreman solves each one before you get the key."
+      </p>
+    </main>
+  </Shell>
+}
