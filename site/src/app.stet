@@ -1,9 +1,13 @@
 // The page's front door. Each other screen gives its own address.
+import site
 import ./directory
 import ./generated
 import ./numbered { Numbered }
 import ./progress
 import ./shell { Lost }
+
+// The generator is about four times as fast in Wasm.
+const config = site.Config { wasm: ["site/src/rules/generator"] }
 
 view Page() at "/" {
   // This is a var so that the cellar stays on the screen once it's solved.

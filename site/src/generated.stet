@@ -37,7 +37,7 @@ view Generated(seed: Int, place: Str, name: Str, saved_as: Str? = none) {
   task dig {
     chosen = seed
     found = await worker.run(() => generate(chosen))
-    @digging = :finished(found else none)
+    @digging = :finished((found else none)?.issued())
   }
 
   match @digging {

@@ -12,7 +12,7 @@ test "a random cellar can be played to the end, and leads on to another with its
   set_time_limit(2m)
   tab = open_tab("/random/7")
   await_cellar(tab)
-  puzzle = generate(7) else panic("no cellar was found")
+  puzzle = generate(7)?.issued() else panic("no cellar was found")
   play(tab, spell(puzzle.solution))
   expect tab.is_visible("Right on par.")
   tab.click("Dig another")

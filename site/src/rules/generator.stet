@@ -5,14 +5,14 @@ import ./cellar { Cellar }
 import ./grid { Direction }
 import ./ice { Block }
 import ./plan { Mark, Plan }
-import ./puzzle { Puzzle, issue, replay }
+import ./puzzle { Proposal, Puzzle, replay }
 import ./route { route_to }
 import ./solver { solve }
 
 const max_drafts = 1000
 
 // Drafts with three blocks seldom pass, so after this many it settles for two.
-const ambitious_drafts = 25
+const ambitious_drafts = 120
 
 // How many positions are kept after each round of pushes.
 const beam_width = 12
@@ -21,17 +21,18 @@ const beam_width = 12
 const draft_search_limit = 4000
 
 // The same seed always gives the same cellar.
-pub fn generate(seed: Int) -> Puzzle? {
+export fn generate(seed: Int) -> Proposal? {
   var rng = random.new(seed)
   for drafts in 0..max_drafts {
     blocks = if drafts < ambitious_drafts { 3 } else { 2 }
-    if draft(blocks, edit rng) is some(puzzle) and is_worth_playing(puzzle) { return puzzle }
+    proposal = draft(blocks, edit rng) else continue
+    if proposal.issued() is some(puzzle) and is_worth_playing(puzzle) { return proposal }
   }
 
   none
 }
 
-fn draft(blocks: Int, edit rng: Rng) -> Puzzle? {
+fn draft(blocks: Int, edit rng: Rng) -> Proposal? {
   var plan = furnish(blocks, edit rng)
   start = try plan.cellar()
   end = try explore(start, 5 + blocks, edit rng)
@@ -42,7 +43,7 @@ fn draft(blocks: Int, edit rng: Rng) -> Puzzle? {
 
   cellar = try plan.cellar()
   :solvable(solution) = solve(cellar, draft_search_limit) else return none
-  issue(cellar, solution)
+  Proposal { plan, solution }
 }
 
 // A room with a porter and ice, but no bays yet. A small block, which is there to be spent, starts

@@ -2,6 +2,7 @@
 // one.
 import ./cellar { Cellar }
 import ./grid { Direction }
+import ./plan { Plan }
 
 pub type Puzzle { pub readonly start: Cellar, pub readonly solution: List<Direction> }
   claim solves(@solution, @start) and not @start.is_solved()
@@ -30,6 +31,11 @@ pub fn issue(take start: Cellar, take solution: List<Direction>) -> Puzzle? {
   if start.is_solved() or not solves(solution, start) { return none }
   Puzzle { start, solution }
 }
+
+// A cellar and a supposed solution, which nothing has checked yet.
+pub data Proposal { plan: Plan, solution: List<Direction> }
+
+pub fn Proposal.issued(self) -> Puzzle? { issue(try @plan.cellar(), @solution) }
 
 pub fn Puzzle.par(self) -> Int { @solution.size }
 
