@@ -4,6 +4,7 @@ import ./directory
 import ./generated
 import ./numbered { Numbered }
 import ./progress
+import ./shared
 import ./shell { Lost }
 
 // The generator is about four times as fast in Wasm.

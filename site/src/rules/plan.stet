@@ -29,6 +29,18 @@ fn Mark.parse(symbol: u8) -> Mark? {
   }
 }
 
+fn Mark.symbol(self) -> Text {
+  match self {
+    :wall => "#"
+    :stone => "."
+    :spill => "~"
+    :shelf => "="
+    :porter => "@"
+    :block(size) => "{size}"
+    :bay(size) => "{Char(u8('a' + size - 1))}"
+  }
+}
+
 fn Mark.tile(self) -> Tile {
   match self {
     :wall => :wall
@@ -50,6 +62,10 @@ pub fn Plan.parse(text: Str, drying_time: DryingTime) -> Plan? {
   width = (try rows.first()).size
   if max(width, rows.size) > max_side or rows.any(row => row.size != width) { return none }
   Plan { rows, drying_time }
+}
+
+pub fn Plan.text(self) -> Text {
+  @rows.map(row => row.map(mark => mark.symbol()).join("")).join(" ")
 }
 
 pub fn Plan.mark(self, square: Square) -> Mark { @rows[square.y][square.x] }

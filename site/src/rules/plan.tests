@@ -18,3 +18,7 @@ test "a cellar needs exactly one porter" {
   expect plan_of("@2a@").cellar() is none
   expect plan_of("... .@.").cellar()?.porter == Square { x: 1, y: 1 }
 }
+
+test "a plan is written as it was read" {
+  expect plan_of("#.~= @19a ...h").text() == "#.~= @19a ...h"
+}

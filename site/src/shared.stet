@@ -1,0 +1,42 @@
+// The screen for a cellar that comes in a link. The link carries a solution too, and the cellar
+// isn't opened unless that replays.
+import ./play/play { Play }
+import ./rules/grid { parse_moves, spell }
+import ./rules/plan { Plan }
+import ./rules/puzzle { Proposal }
+import ./rules/water { DryingTime }
+import ./shell { Heading, Shell }
+
+pub fn link_to(proposal: Proposal) -> Href {
+  "/shared?plan={proposal.plan.text()}&drying={proposal.plan.drying_time}&solution={spell(proposal.solution)}"
+}
+
+fn read_link(plan: Str, drying: Int, solution: Str) -> Proposal? {
+  Proposal {
+    plan: try Plan.parse(plan, try DryingTime.of(drying)),
+    solution: try parse_moves(solution),
+  }
+}
+
+view Shared(plan: Text = "", drying: Int = 0, solution: Text = "") at "/shared" {
+  if read_link(plan, drying, solution)?.issued() is some(puzzle) {
+    <Play
+      key="{plan} {drying} {solution}"
+      puzzle={puzzle}
+      place="From the workshop"
+      name="A handmade cellar"
+      tip="Its solution has been replayed, so it can be done."
+    >
+      <a class="button primary" href="/cellars" autofocus>"More cellars"</a>
+    </Play>
+  } else {
+    <Shell name="Damaged link">
+      <main>
+        <Heading above="Locked" name="This cellar can't be issued"/>
+        <p>
+          "Its link doesn't hold a cellar with a working solution. Part of it may have been cut off."
+        </p>
+      </main>
+    </Shell>
+  }
+}

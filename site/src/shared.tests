@@ -1,0 +1,23 @@
+import test_tabs { open_tab }
+import ./reading { play, text_of }
+
+with test_tabs
+
+test "a linked cellar is played against the solution that came with it" {
+  tab = open_tab("/shared?plan=.@3.a%20%23....&drying=4&solution=LRRR")
+  expect text_of(tab, "#par") == "4" and tab.is_visible("Trails last 4 moves")
+  play(tab, "RR")
+  expect tab.is_visible("You beat par by 2.")
+}
+
+test "a link is refused unless its solution replays" {
+  query = each(
+    "",
+    "plan=@3.a&drying=4&solution=R",
+    "plan=@4.a&drying=4&solution=RR",
+    "plan=@3.a&drying=0&solution=RR",
+    "plan=@3.a&drying=4&solution=RRX",
+    "plan=@3..&drying=4&solution=",
+  )
+  expect open_tab("/shared?{query}").is_visible("This cellar can't be issued")
+}
