@@ -21,7 +21,7 @@ pub helper hints(puzzle: Puzzle, played: List<Direction>) {
     restart if running
 
     (question, asked_at) = (copy puzzle, copy played)
-    found = await worker.run(() => advise(question, asked_at, search_limit))
+    found = await worker.run(() => advise(question, asked_at, search_limit(question.start)))
     @answer = (asked_at, found else :unsure)
   }
 }

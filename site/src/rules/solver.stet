@@ -4,8 +4,11 @@ import ./grid { Direction, Square }
 import ./room { max_layers }
 import ./water { max_drying_time }
 
-// The most positions that the page looks at in one search. No numbered cellar has this many.
-pub const search_limit = 150_000
+// The most positions that the page looks at in one search, which is more than any numbered cellar
+// has. It's lower for a crowded cellar, since each of its positions takes more memory.
+pub fn search_limit(cellar: Cellar) -> Int {
+  1_500_000 / max(cellar.blocks.size + cellar.water.puddles().size, 10)
+}
 
 pub type Verdict = solvable(List<Direction>) | impossible | undecided
 

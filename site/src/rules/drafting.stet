@@ -1,0 +1,37 @@
+// The changes that the workshop makes to a plan, and its report on the result.
+import ./grid { Square }
+import ./plan { Mark, Plan }
+import ./puzzle { Proposal }
+import ./solver { lacks_ice, search_limit, solve }
+
+// Painting a mark over itself rubs it out, and painting the porter moves him.
+pub fn paint(edit plan: Plan, square: Square, mark: Mark) {
+  is_rubbing_out = plan.mark(square) == mark
+  if mark == :porter {
+    for earlier in plan.squares_marked(:porter) { plan.rows[earlier.y][earlier.x] = :stone }
+  }
+
+  plan.rows[square.y][square.x] = if is_rubbing_out { :stone } else { mark }
+}
+
+// Cuts the plan off, or extends it with stone, on the right and at the bottom.
+pub fn resize(edit plan: Plan, width: Size, height: Size) {
+  plan.rows = List.filled_by(
+    height,
+    y => List.filled_by(width, x => plan.rows.get(y)?.get(x) else Mark.stone),
+  )
+}
+
+pub type Report = no_porter | no_bay | too_little_ice | impossible | too_open | sound(Proposal)
+
+pub fn inspect(plan: Plan) -> Report {
+  cellar = plan.cellar() else return :no_porter
+  if cellar.sizes_wanted().is_empty() { return :no_bay }
+  if lacks_ice(cellar) { return :too_little_ice }
+
+  match solve(cellar, search_limit(cellar)) {
+    :solvable(solution) => :sound(Proposal { plan, solution })
+    :impossible => :impossible
+    :undecided => :too_open
+  }
+}
