@@ -33,11 +33,24 @@ svg text { font-weight: 800; text-anchor: middle; user-select: none }
 .bench > aside { display: flex; flex-direction: column; gap: 0.8rem }
 .scene { position: relative }
 
+.message {
+  display: flex;
+  flex-wrap: wrap;
+  gap: 0.3rem 0.8rem;
+  align-items: center;
+  justify-content: center;
+  min-height: 3.4rem;
+  padding-block: 0.3rem;
+}
+
+.message p { margin: 0; font-size: 1.1rem; text-align: center; text-wrap: balance }
+
 .tools { display: grid; grid-auto-columns: 1fr; grid-auto-flow: column; gap: 0.4rem }
 .tools button { flex-direction: column; gap: 0.2rem; height: auto; padding: 0.55rem 0; touch-action: manipulation }
 
 @media (max-width: 52rem) {
   .bench { grid-template-columns: minmax(0, 1fr) }
+  .message p { font-size: 0.95rem }
 }
 
 @media (prefers-reduced-motion: reduce) {

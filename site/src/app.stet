@@ -6,6 +6,7 @@ import ./numbered { Numbered }
 import ./progress
 import ./shared
 import ./shell { Lost }
+import ./workshop/workshop
 
 // The generator is about four times as fast in Wasm.
 const config = site.Config { wasm: ["site/src/rules/generator"] }

@@ -13,6 +13,7 @@ pub view Shell(name: Str, children: view(), ...div) {
         <a href="/cellars"><Icon name={icons.layout_grid}/>"Cellars"</a>
         <a href="/daily"><Icon name={icons.calendar}/>"Daily"</a>
         <a href="/random"><Icon name={icons.dices}/>"Random"</a>
+        <a href="/workshop"><Icon name={icons.hammer}/>"Workshop"</a>
       </nav>
     </header>
     children()

@@ -1,0 +1,54 @@
+// Has the solver look at the plan after each change, and offers its link once it can be solved.
+import browser
+import worker
+import ../rules/drafting { Report, inspect }
+import ../rules/plan { Plan }
+import ../shared { link_to }
+
+// The inspection waits this long, in case the next change is on its way.
+const pause = 250ms
+
+fn describe(report: Report) -> Text {
+  match report {
+    :no_porter => "Put the porter somewhere."
+    :no_bay => "Mark at least one bay."
+    :too_little_ice => "Each bay needs a block of its own, at least one size larger."
+    :impossible => "The foreman has tried everything, and it can't be done."
+    :too_open => "There's too much here for the foreman to try. Use less ice, or more walls."
+    :sound(proposal) =>
+      "The foreman solved it in {proposal.solution.size.with_noun("move", "moves")}."
+  }
+}
+
+pub view Inspection(plan: Plan) {
+  var report: Report? = none
+  var copy_label = ""
+
+  task look_over {
+    restart on plan
+
+    @report = none
+    @copy_label = "Copy link"
+    await sleep(pause)
+    current = copy plan
+    found = await worker.run(() => inspect(current))
+    @report = found else inspect(current)
+  }
+
+  action copy_link(link: Href) {
+    skip if running
+
+    is_copied = await Clipboard.write("{window.location.origin}{link}")
+    @copy_label = if is_copied { "Copied" } else { "Couldn't copy" }
+  }
+
+  <div class="message">
+    <p role="status">
+      if @report is some(report) { {describe(report)} } else { "The foreman is trying it…" }
+    </p>
+    if @report is some(:sound(proposal)) {
+      <a class="button primary" href={link_to(proposal)}>"Play it"</a>
+      <button on.click={copy_link(link_to(proposal))}>{@copy_label}</button>
+    }
+  </div>
+}

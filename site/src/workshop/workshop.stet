@@ -1,0 +1,71 @@
+// The screen on which players draw cellars of their own.
+import icons { Icon }
+import ../rules/plan { Mark, max_side }
+import ../rules/water { max_drying_time }
+import ../shell { Heading, Shell }
+import ./brushes { Brushes }
+import ./drawing_board { make }
+import ./inspection { Inspection }
+import ./sketch { Sketch }
+
+const min_side = 3
+
+view Workshop() at "/workshop" {
+  var brush = Mark.wall
+  live plan = drawing_board.plan
+  live room = @plan.room()
+
+  <Shell name="The workshop">
+    <main class="bench">
+      <Heading above="The workshop" name="Build a cellar for a friend"/>
+      <div class="scene">
+        <Sketch plan={@plan} on.choose={make(:paint(value, @brush))}/>
+        <Inspection plan={@plan}/>
+      </div>
+      <aside>
+        <span class="muted">
+          "Choose something, and click a square to put it there. Click again to take it away."
+        </span>
+        <Brushes chosen={edit @brush}/>
+        <div class="tools">
+          <Number
+            label="Width"
+            from={min_side}
+            to={max_side}
+            chosen={@room.width()}
+            on.choose={make(:resize(value, @room.height()))}
+          />
+          <Number
+            label="Height"
+            from={min_side}
+            to={max_side}
+            chosen={@room.height()}
+            on.choose={make(:resize(@room.width(), value))}
+          />
+          <Number
+            label="Trails last"
+            from={1}
+            to={max_drying_time}
+            chosen={@plan.drying_time}
+            on.choose={make(:dry_in(value))}
+          />
+        </div>
+        <div class="tools">
+          <button disabled={not drawing_board.can_undo} on.click={drawing_board.take_back()}>
+            <Icon name={icons.undo_2}/>"Undo"
+          </button>
+          <button on.click={make(:clear)}><Icon name={icons.eraser}/>"Clear"</button>
+        </div>
+      </aside>
+    </main>
+  </Shell>
+}
+
+view Number(label: Str, from: Int, to: Int, chosen: Int, on.choose: Int) {
+  <label>
+    {label}
+    <select value={chosen} on.change={on.choose(value)}>
+      for number in from..=to { <option value="{number}">{number}</option> }
+    </select>
+  </label>
+}

@@ -1,0 +1,62 @@
+import test_tabs { BrowserTab, becomes_true, css, open_tab }
+import ../reading { drawn, play, status }
+
+with test_tabs
+
+fn verdict(tab: BrowserTab) -> Text {
+  expect becomes_true(30s, () => status(tab) != "The foreman is trying it…")
+  status(tab)
+}
+
+fn put(tab: BrowserTab, brush: Str, column: Int, row: Int) {
+  tab.click(brush)
+  tab.click(css("[aria-label^='Column {column}, row {row}:']"))
+}
+
+test "a cellar is built from nothing, and a friend plays it from its link" {
+  tab = open_tab("/workshop")
+  tab.click("Clear")
+  expect verdict(tab) == "Put the porter somewhere."
+  put(tab, "Porter", 1, 1)
+  expect verdict(tab) == "Mark at least one bay."
+  put(tab, "Bay 2", 4, 1)
+  put(tab, "Ice 3", 2, 1)
+  put(tab, "Wall", 1, 2)
+  expect verdict(tab).ends_with("it can't be done.") and not tab.is_visible("Copy link")
+  put(tab, "Spill", 3, 1)
+  tab.type("Trails last", "3")
+  expect verdict(tab) == "The foreman solved it in 1 move."
+  tab.click("Copy link")
+  expect tab.is_visible("Copied")
+
+  (_, some(query)) = (tab.copied() else "").cut_text("/shared?") else panic("no link was copied")
+  friend = open_tab("/shared?{query}", browser: "phone")
+  expect drawn(friend, "countdown") == ["2,0 3"] and drawn(friend, "bay") == ["3,0 2"]
+  play(friend, "R")
+  expect friend.is_visible("Right on par.")
+}
+
+test "the link is withdrawn as soon as the plan changes" {
+  tab = open_tab("/workshop")
+  expect verdict(tab).starts_with("The foreman solved it") and tab.is_visible("Play it")
+  put(tab, "Wall", 3, 2)
+  expect not tab.is_visible("Play it")
+}
+
+test "undo brings back what a resize cut off, and the draft outlasts a reload" {
+  tab = open_tab("/workshop")
+  put(tab, "Ice 9", 7, 4)
+  tab.type("Width", "3")
+  expect drawn(tab, "block") == ["1,1 4"]
+  tab.click("Undo")
+  tab.reload()
+  expect drawn(tab, "block") == ["1,1 4", "4,1 2", "6,3 9"]
+}
+
+test "undo can't erase what another tab has drawn" {
+  (first, second) = (open_tab("/workshop"), open_tab("/workshop"))
+  put(first, "Shelf", 1, 1)
+  expect first.is_enabled("Undo")
+  put(second, "Shelf", 2, 1)
+  expect first.is_disabled("Undo") and drawn(first, "shelf") == ["0,0 ≤2", "1,0 ≤2"]
+}
