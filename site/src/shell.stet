@@ -1,9 +1,13 @@
 // The frame round every screen. Each screen draws it as its outermost element, so that the screen's
 // keys still work after a click in the top bar.
 import icons { Icon }
+import widgets/tooltips { Tooltips }
+import ./help { Help }
 import ./picture/scenery { Paints }
 
 pub view Shell(name: Str, children: view(), ...div) {
+  var shows_help = false
+
   <div class="frame dark" ...>
     <title>"{name} · The Shrinking Ice Blocks"</title>
     <Paints/>
@@ -15,8 +19,18 @@ pub view Shell(name: Str, children: view(), ...div) {
         <a href="/random"><Icon name={icons.dices}/>"Random"</a>
         <a href="/workshop"><Icon name={icons.hammer}/>"Workshop"</a>
       </nav>
+      <button
+        class="ghost icon"
+        aria-label="How to play"
+        data-tip="How to play"
+        on.click={@shows_help = true}
+      >
+        <Icon name={icons.circle_question_mark}/>
+      </button>
     </header>
     children()
+    if @shows_help { <Help on.close={@shows_help = false}/> }
+    <Tooltips/>
   </div>
 }
 

@@ -1,0 +1,16 @@
+import test_tabs { css, open_tab, wait }
+import ./reading { move_count, play, text_of }
+
+test "the help acts out each rule, and the keys work again once it's closed" with test_tabs {
+  tab = open_tab("/")
+  tab.click("How to play")
+  expect text_of(tab, "figure .block") == "4 | 4 | 1 | 3 | 5 | 4 | 5"
+  wait(2500ms)
+  expect text_of(tab, "figure .block") == "2 | 3 | 2 | 3 | 2 | 4"
+  wait(1s)
+  expect tab.count(css("figure .delivered")) == 1
+  play(tab, "R")
+  tab.click("Close")
+  play(tab, "R")
+  expect move_count(tab) == 1
+}
