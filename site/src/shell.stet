@@ -4,6 +4,7 @@ import icons { Icon }
 import widgets/tooltips { Tooltips }
 import ./help { Help }
 import ./picture/scenery { Paints }
+import ./sounds { SoundSwitch }
 
 pub view Shell(name: Str, children: view(), ...div) {
   var shows_help = false
@@ -19,6 +20,7 @@ pub view Shell(name: Str, children: view(), ...div) {
         <a href="/random"><Icon name={icons.dices}/>"Random"</a>
         <a href="/workshop"><Icon name={icons.hammer}/>"Workshop"</a>
       </nav>
+      <SoundSwitch/>
       <button
         class="ghost icon"
         aria-label="How to play"

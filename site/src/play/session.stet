@@ -3,8 +3,10 @@ import extra/undo
 import ../rules/attempt { Attempt }
 import ../rules/grid { Direction, Square }
 import ../rules/ice { Obstacle }
+import ../rules/noise { noise_between }
 import ../rules/puzzle { Puzzle }
 import ../rules/route { route_to }
+import ../sounds
 
 const walking_pace = 120ms
 
@@ -59,9 +61,11 @@ pub helper session(puzzle: Puzzle, on.solve: Int) {
     var next = copy @attempt
     next.move(direction) catch obstacle {
       @refusal = :blocked(direction, obstacle)
+      sounds.play(:bump)
       return
     }
 
+    sounds.play(noise_between(@attempt.cellar, next.cellar))
     go_to(next)
     if @is_solved { on.solve(next.moves.size) }
   }
