@@ -3,4 +3,5 @@ p { margin: 0.3rem 0 1rem }
 figure { margin: 0 }
 figcaption { margin-top: 0.4rem; color: var(--faded); font-size: 0.9rem }
 strong { color: var(--paper) }
-.keys { margin-top: 1.2rem; padding-top: 0.8rem; border-top: 1px solid var(--edge) }
+.keys { display: flex; flex-wrap: wrap; gap: 0 2rem; justify-content: center; margin-top: 1rem; border-top: 1px solid var(--edge) }
+.keys :global(div) { gap: 0.5rem; border: 0 }

@@ -33,6 +33,9 @@ test "the page reopens at the first unsolved cellar, and the list adds up two ta
 test "all twenty cellars can be played through with the keyboard alone" {
   set_time_limit(2m)
   tab = open_tab("/")
+
+  // Without sound this can stay in the simulated browser, which is much quicker.
+  tab.click("Turn sound off")
   for level in levels {
     expect text_of(tab, "h1") == level.name and move_count(tab) == 0
     play(tab, level.solution)

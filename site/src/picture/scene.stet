@@ -41,7 +41,11 @@ pub view Scene(cellar: Cellar, facing: Direction, children: view()) {
   }
   <Shelves room={cellar.room} blocks={cellar.blocks}/>
   children()
-  <Porter at={cellar.porter} facing={facing} is_cheering={cellar.is_solved()}/>
+  <Porter
+    at={cellar.porter}
+    facing={facing}
+    is_cheering={cellar.is_solved() and cellar.blocks.any(block => block.is_delivered(cellar.room))}
+  />
   <Countdowns water={cellar.water}/>
 }
 
