@@ -28,10 +28,10 @@ view PickRandom() at "/random" {
 }
 
 view RandomCellar(seed: Int) at "/random/{seed}" {
-  <Generated seed={seed} place="A random cellar" name="Order no. {seed}"/>
+  <Generated seed={seed} place="A random cellar" name="Order no. {seed}" saved_as="random {seed}"/>
 }
 
-view Generated(seed: Int, place: Str, name: Str, saved_as: Str? = none) {
+view Generated(seed: Int, place: Str, name: Str, saved_as: Str) {
   var digging = Digging.under_way
 
   task dig {

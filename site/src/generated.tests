@@ -14,11 +14,12 @@ test "a random cellar can be played to the end, and leads on to another with its
   await_cellar(tab)
   puzzle = generate(7)?.issued() else panic("no cellar was found")
   play(tab, spell(puzzle.solution))
-  expect tab.is_visible("Right on par.")
+  expect tab.is_visible("Right on par.") and text_of(tab, "#best") == "{puzzle.par()}"
   tab.click("Dig another")
   await_cellar(tab)
   seed = tab.address().strip_prefix("/random/") else panic("the address has no seed")
   expect seed != "7" and text_of(tab, "h1") == "Order no. {seed}" and text_of(tab, "#moves") == "0"
+  expect text_of(tab, "#best") == "–"
 }
 
 test "everyone gets the same daily cellar, and a new one the next day" {

@@ -26,6 +26,7 @@ view Shared(plan: Text = "", drying: Int = 0, solution: Text = "") at "/shared" 
       place="From the workshop"
       name="A handmade cellar"
       tip="Its solution has been replayed, so it can be done."
+      saved_as="{plan} {drying}"
     >
       <a class="button primary" href="/cellars" autofocus>"More cellars"</a>
     </Play>

@@ -7,7 +7,7 @@ test "a linked cellar is played against the solution that came with it" {
   tab = open_tab("/shared?plan=.@3.a%20%23....&drying=4&solution=LRRR")
   expect text_of(tab, "#par") == "4" and tab.is_visible("Trails last 4 moves")
   play(tab, "RR")
-  expect tab.is_visible("You beat par by 2.")
+  expect tab.is_visible("You beat par by 2.") and text_of(tab, "#best") == "2"
 }
 
 test "a link is refused unless its solution replays" {

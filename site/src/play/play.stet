@@ -14,19 +14,11 @@ import ./session { session }
 import ./status { Status }
 import ./victory { Victory }
 
-// The best result is kept under `saved_as`, if there is one. The children are the ways to go on
+// The best result is kept under `saved_as`. The children are the ways to go on
 // after a win.
-pub view Play(
-  puzzle: Puzzle,
-  place: Str,
-  name: Str,
-  tip: Str,
-  saved_as: Str? = none,
-  children: view(),
-) {
-  live game =
-    session(puzzle, on.solve: if saved_as is some(cellar) { progress.record(cellar, value) })
-  live best = if saved_as is some(cellar) { progress.best(cellar) } else { none }
+pub view Play(puzzle: Puzzle, place: Str, name: Str, tip: Str, saved_as: Str, children: view()) {
+  live game = session(puzzle, on.solve: progress.record(saved_as, value))
+  live best = progress.best(saved_as)
   live foreman = hints(puzzle, @game.attempt.moves)
   var is_watching = false
   var listener = shortcuts.Listener()
