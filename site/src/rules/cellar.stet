@@ -128,9 +128,15 @@ pub fn Cellar.is_solved(self) -> Bool {
   }
 }
 
-// This is said without `admits`, so that a slip there can't hide.
-pub proof fn a_bay_holds_only_its_marked_size(cellar: Cellar) {
+// This is said without `admits` or `is_walkable`, so that a slip in them can't hide.
+pub proof fn nothing_is_where_it_does_not_fit(cellar: Cellar) {
+  claim cellar.room.tile(cellar.porter) != :wall and cellar.room.tile(cellar.porter) != :shelf
   claim every block in cellar.blocks {
-    if block.size > 0 and cellar.room.tile(block.at) is :bay(marked) { block.size == marked }
+    block.size == 0 or match cellar.room.tile(block.at) {
+      :bay(marked) => block.size == marked
+      :shelf => block.size <= 2
+      :stone => true
+      :wall => false
+    }
   }
 }
