@@ -5,6 +5,7 @@ import ../picture/geometry { square_at }
 import ../picture/scene { Scene, Stage }
 import ../rules/advice { Advice }
 import ../rules/grid { Direction }
+import ./narration { narrate }
 import ./session { session }
 
 // A pointer that moves fewer pixels than this has tapped.
@@ -37,7 +38,7 @@ pub view Board(game: session, advice: Advice?) {
     room={@room}
     id="board"
     role="img"
-    aria-label="The cellar"
+    aria-label={narrate(game.attempt.cellar)}
     style.touch-action="none"
     style.cursor="pointer"
     on.pointerdown={if event.button == 0 { @press = event }}

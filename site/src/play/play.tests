@@ -80,3 +80,9 @@ test "an address with no cellar says so" {
   play(tab, "R")
   expect move_count(tab) == 1
 }
+
+test "a row's forecast has an outline for each block, and hides none of them" {
+  tab = open_tab("/cellars/7")
+  play(tab, "U")
+  expect drawn(tab, "landing") == ["2,1 4", "3,1 3"] and text_of(tab, ".tucked") == "4"
+}
