@@ -133,7 +133,7 @@ pub const levels: List<Level> = [
   Level {
     chapter: :pantry,
     name: "Tandem",
-    tip: "Push the pair the wrong way first.",
+    tip: "Sometimes a block has to slide away from its bay to get a run at it.",
     drying_time: 8,
     plan: """
       ....#.
