@@ -23,7 +23,7 @@ Serve site/dist at the top of a site, with index.html for any path that isn't a 
 These are **proved**, for every cellar and every move:
 
 1. A push removes exactly one layer from each block that moves, and none from any other.
-2. Sliding is decided by the floor as it was before the push. A block goes straight, crosses only wet squares, and stops on a wet one only if something's in its way.
+2. Sliding is decided by the floor as it was before the push. A block goes straight, crosses only wet squares, and stops on a wet one only if something's in its way. It never passes through a block that's standing still.
 3. A push moves the whole row of touching blocks, and nothing else. A move is refused exactly when the porter or a block in that row doesn't fit the next square, or the row has a delivered block. A refused move changes nothing.
 4. A push wets each block's path, from where it stood to where it stops. Every move takes all other water one move nearer to dry.
 5. A bay holds only a block of its marked size, and that block never moves again. A cellar is solved exactly when every bay has one.

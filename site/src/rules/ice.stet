@@ -82,15 +82,23 @@ fn slide(block: Block, direction: Direction, blocks: [Block], room: Room, water:
   proved require room.tile(block.at.next(direction)).admits(block.size - 1)
   proved require not is_occupied(blocks, block.at.next(direction))
   claim has_slid(block, result, direction, blocks, room, water)
-  claim not is_occupied(blocks, result.at)
+  claim every square: Square {
+    if square.is_on_path(block.at, result.at) and square != block.at {
+      not is_occupied(blocks, square)
+    }
+  }
 
   size = block.size - 1
   var at = block.at.next(direction)
   while water.is_wet(at) {
     invariant at.is_ahead_of(block.at, direction) and not is_occupied(blocks, at)
+
+    // The way so far has been clear, and every square that it has crossed was wet.
     invariant every square: Square {
       if square.is_on_path(block.at, at) and square != block.at {
-        room.tile(square).admits(size) and (square == at or water.is_wet(square))
+        room.tile(square).admits(size)
+          and not is_occupied(blocks, square)
+          and (square == at or water.is_wet(square))
       }
     }
 
@@ -121,6 +129,17 @@ pub fn push(
         not block.is_delivered(room) and has_slid(block, result[i], direction, result, room, water)
       } else {
         result[i] == block
+      }
+    }
+  }
+
+  // No block slides through one that's standing still.
+  claim if succeeds {
+    every i, mover in blocks {
+      every j, other in blocks {
+        if result[i] != mover and result[j] == other and not other.is_melted() {
+          not other.at.is_on_path(mover.at, result[i].at)
+        }
       }
     }
   }

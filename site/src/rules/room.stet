@@ -41,3 +41,10 @@ pub fn Room.squares(self) -> List<Square> {
 
   squares
 }
+
+// Tiles that turned everything away would keep the cellar's other rules, but not this one.
+pub proof fn what_fits_is_let_in(size: Layers) {
+  claim Tile.stone.admits(size) and Tile.bay(size).admits(size)
+  claim Tile.shelf.admits(size) == (size <= 2)
+  claim Tile.stone.is_walkable() and Tile.bay(size).is_walkable()
+}
