@@ -13,13 +13,13 @@ pub view Help(on.close) {
     <p>"Fill every bay with a block of exactly its size. Any other block is yours to spend."</p>
     <div class="lessons">
       <Lesson plan="@4..a" moves="RRR" title="Each push melts a layer.">
-        "On dry stone, a block goes one square."
+        "On dry stone, a block goes one square. A dashed outline shows where it would stop."
       </Lesson>
       <Lesson plan="@4~~." moves="R" title="Ice skates on water.">
         "It goes on to the first dry square, unless something's in the way."
       </Lesson>
       <Lesson plan="@1..." moves="RRRR" title="Trails dry.">
-        "Every step and every push counts them down by one."
+        "A puddle's number is the moves that it has left. Steps count, as well as pushes."
       </Lesson>
       <Lesson plan="@3~=." moves="R" title="Shelves are low.">
         "A block fits if the push leaves it at size 2 or less."
