@@ -1,4 +1,5 @@
 import test_tabs { BrowserTab, becomes_true, open_tab, wait }
+import time
 import ./reading { play, text_of }
 import ./rules/grid { spell }
 
@@ -34,4 +35,18 @@ test "everyone gets the same daily cellar, and a new one the next day" {
   await_cellar(mine)
   expect text_of(mine, "#board text, #par") != today
     and text_of(yours, "#board text, #par") == today
+}
+
+test "a daily result is kept for that day alone" {
+  set_time_limit(2m)
+  tab = open_tab("/daily")
+  await_cellar(tab)
+  seed = "{time.date(Clock.now())}".replace("-", "").to_int() else panic("the date isn't digits")
+  solution = generate(seed)?.solution else panic("no cellar was found")
+  play(tab, spell(solution))
+  expect text_of(tab, "#best") == "{solution.size}"
+  wait(24h)
+  tab.reload()
+  await_cellar(tab)
+  expect text_of(tab, "#best") == "–"
 }

@@ -49,3 +49,16 @@ test "the arrow buttons move the porter" {
   for name in ["right", "down", "left", "up", "right"] { tab.click("Move {name}") }
   expect drawn(tab, "porter") == ["1,1"] and move_count(tab) == 5
 }
+
+test "a drag goes the way that it mostly points" {
+  tab = open_tab("/")
+  for (x, y, square) in [
+    (450.0, 170.0, "1,1"), (280.0, 20.0, "1,0"), (320.0, 280.0, "1,1"), (150.0, 130.0, "0,1"),
+  ] {
+    tab.point_at(css("#board"), 300.0, 150.0)
+    tab.pointer_down()
+    tab.point_at(css("#board"), x, y)
+    tab.pointer_up()
+    expect drawn(tab, "porter") == [square]
+  }
+}

@@ -42,3 +42,11 @@ test "a hint that arrives after the player has gone another way isn't shown" {
   await_answer(tab)
   expect status(tab).starts_with("Every push melts")
 }
+
+test "a hint is withdrawn if the player undoes past where it was asked for" {
+  tab = open_tab("/")
+  play(tab, "RR")
+  expect hint(tab) == "Push right."
+  tab.press("z")
+  expect status(tab).starts_with("Every push melts")
+}

@@ -86,3 +86,15 @@ test "a row's forecast has an outline for each block, and hides none of them" {
   play(tab, "U")
   expect drawn(tab, "landing") == ["2,1 4", "3,1 3"] and text_of(tab, ".tucked") == "4"
 }
+
+test "a shelf explains what it stops, and shows what's under it" {
+  tab = open_tab("/cellars/7")
+  play(tab, "UR")
+  expect drawn(tab, "covering") == []
+  play(tab, "R")
+  expect drawn(tab, "covering") == ["4,1 ≤2"]
+
+  tab.visit("/shared?plan=a2@4%3D&drying=4&solution=L")
+  play(tab, "R")
+  expect status(tab) == "The shelf clears size 2, and this block would still be size 3."
+}
