@@ -3,7 +3,7 @@ import storage
 import ./rules/campaign { levels }
 import ./rules/scores { Scores }
 
-live saved = storage.slot("scores", Scores {})
+live saved = storage.slot("scores", Scores())
 
 pub fn best(cellar: Str) -> Int? { @saved.value.best.get(cellar) }
 

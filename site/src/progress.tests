@@ -46,6 +46,15 @@ test "all twenty cellars can be played through with the keyboard alone" {
   expect text_of(tab, "hgroup p") == "20 of 20 delivered · 60 of 60 stars"
 }
 
+test "a win leaves the saved results of other cellars as they were" {
+  tab = open_tab("/")
+  tab.store(:local, "scores", `{"best":{"First delivery":9,"Tandem":40,"random 7":30}}`)
+  tab.visit("/cellars/1")
+  expect text_of(tab, "#best") == "9"
+  play(tab, "RRRURD")
+  expect tab.stored(:local, "scores") == `{"best":{"First delivery":6,"Tandem":40,"random 7":30}}`
+}
+
 test "saved scores that can't be read don't stop the game" {
   tab = open_tab("/")
   tab.store(:local, "scores", "slush")
