@@ -52,6 +52,10 @@ pub fn Cellar.move(edit self, direction: Direction) fails Obstacle {
     }
   }
 
+  // No block goes through another.
+  claim ice.avoid_standing_blocks(before.blocks, @blocks)
+  claim ice.keep_their_order(before.blocks, @blocks, direction)
+
   // Every path is freshly wet, and all other water is one move nearer to dry.
   claim if succeeds {
     every square: Square {

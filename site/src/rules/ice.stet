@@ -76,6 +76,31 @@ pub spec fn has_slid(
   loses_one_layer and goes_straight and passes_only_wet_squares and has_to_stop
 }
 
+// No block slides through one that's standing still.
+pub spec fn avoid_standing_blocks(before: [Block], after: [Block]) -> Bool {
+  before.size == after.size
+    and every i, mover in before {
+      every j, other in before {
+        if after[i] != mover and after[j] == other and not other.is_melted() {
+          not other.at.is_on_path(mover.at, after[i].at)
+        }
+      }
+    }
+}
+
+// No block overtakes another, whether or not that one moves too. The only block that can be passed
+// is one that has melted away.
+pub spec fn keep_their_order(before: [Block], after: [Block], direction: Direction) -> Bool {
+  before.size == after.size
+    and every i, rear in before {
+      every j, front in before {
+        if front.at.is_ahead_of(rear.at, direction) and not after[j].is_melted() {
+          after[j].at.is_ahead_of(after[i].at, direction)
+        }
+      }
+    }
+}
+
 // The layer comes off at the shove, so it's the smaller block that has to fit along the way.
 fn slide(block: Block, direction: Direction, blocks: [Block], room: Room, water: Water) -> Block {
   require not block.is_melted()
@@ -133,16 +158,8 @@ pub fn push(
     }
   }
 
-  // No block slides through one that's standing still.
-  claim if succeeds {
-    every i, mover in blocks {
-      every j, other in blocks {
-        if result[i] != mover and result[j] == other and not other.is_melted() {
-          not other.at.is_on_path(mover.at, result[i].at)
-        }
-      }
-    }
-  }
+  claim if succeeds { avoid_standing_blocks(blocks, result) }
+  claim if succeeds { keep_their_order(blocks, result, direction) }
 
   index = blocks.find_where(block => block.occupies(square)) else return copy blocks
   block = blocks[index]
