@@ -84,6 +84,13 @@ pub fn Cellar.move(edit self, direction: Direction) fails Obstacle {
   @porter = ahead
 }
 
+// The cellar after a move, or none if it's refused. Claims use this, since they can't call `move`.
+pub fn Cellar.moved(self, direction: Direction) -> Cellar? {
+  var next = copy self
+  next.move(direction) catch _ { return none }
+  next
+}
+
 spec fn is_on_a_trail(square: Square, before: [Block], after: [Block]) -> Bool {
   any i, block in before {
     i < after.size and after[i].at != block.at and square.is_on_path(block.at, after[i].at)

@@ -7,18 +7,28 @@ import ./plan { Plan }
 pub type Puzzle { pub readonly start: Cellar, pub readonly solution: List<Direction> }
   claim solves(@solution, @start) and not @start.is_solved()
 
+// Where some moves lead: each is made in turn, and none may be refused.
+pub spec fn reached(start: Cellar, moves: [Direction]) -> Cellar? {
+  last = moves.last() else return start
+  (try reached(start, moves[..moves.size - 1])).moved(last)
+}
+
+pub spec fn solves(moves: [Direction], start: Cellar) -> Bool {
+  reached(start, moves) is some(end) and end.is_solved()
+}
+
 // The cellar after these moves, or none if one of them is refused.
 pub fn replay(start: Cellar, moves: [Direction]) -> Cellar? {
+  claim identical(result, reached(start, moves))
+
   var cellar = start
-  for direction in moves {
+  for made, direction in moves {
+    invariant identical(some(cellar), reached(start, moves[..made]))
+
     cellar.move(direction) catch _ { return none }
   }
 
   cellar
-}
-
-fn solves(moves: [Direction], start: Cellar) -> Bool {
-  replay(start, moves) is some(end) and end.is_solved()
 }
 
 // Whoever proposed the solution, it's replayed here by the rules that the player's moves follow.
@@ -28,7 +38,9 @@ pub fn issue(take start: Cellar, take solution: List<Direction>) -> Puzzle? {
     identical(puzzle.start, start) and puzzle.solution == solution
   }
 
-  if start.is_solved() or not solves(solution, start) { return none }
+  if start.is_solved() { return none }
+  end = try replay(start, solution)
+  if not end.is_solved() { return none }
   Puzzle { start, solution }
 }
 
@@ -41,5 +53,7 @@ pub fn Puzzle.par(self) -> Int { @solution.size }
 
 // The cellar after some moves, which have to be ones that it allows.
 pub fn Puzzle.after(self, moves: [Direction]) -> Cellar {
+  claim identical(some(result), reached(@start, moves))
+
   replay(@start, moves) else panic("one of the moves was refused")
 }

@@ -8,4 +8,8 @@ test "it isn't issued if the moves stop short, or any of them is refused" {
   expect issue(played(".@3.a"), moves_of(each("", "R", "URR", "RRR"))) is none
 }
 
+test "it isn't issued with a solution that only works if a refused move is skipped" {
+  expect issue(played(".@3.a"), moves_of(each("RUR", "RRU"))) is none
+}
+
 test "a cellar with nothing to deliver isn't issued" { expect issue(played("@3."), []) is none }
