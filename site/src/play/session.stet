@@ -17,6 +17,9 @@ pub helper session(puzzle: Puzzle, on.solve: Int) {
   pub var attempt = Attempt(puzzle)
   var history = undo.History<Attempt>.new()
 
+  // Undo, redo and restart all keep to this puzzle.
+  tested claim @attempt.cellar == puzzle.after(@attempt.moves)
+
   // Why the player's last request did nothing.
   pub var refusal: Refusal? = none
 

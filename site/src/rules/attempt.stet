@@ -2,13 +2,27 @@
 import ./cellar { Cellar }
 import ./grid { Direction }
 import ./ice { Block, Obstacle }
-import ./puzzle { Puzzle }
+import ./puzzle { Puzzle, reached }
 
-pub type Attempt { pub readonly cellar: Cellar, pub readonly moves: List<Direction> }
+pub type Attempt {
+  pub readonly start: ProofOnly<Cellar>,
+  pub readonly cellar: Cellar,
+  pub readonly moves: List<Direction>,
+}
+  // Hints work from the moves alone, and a best result is their count.
+  claim identical(some(@cellar), reached(@start, @moves))
 
-pub fn Attempt.new(puzzle: Puzzle) -> Attempt { Attempt { cellar: puzzle.start, moves: [] } }
+pub fn Attempt.new(puzzle: Puzzle) -> Attempt {
+  claim identical(result.start, puzzle.start) and result.moves.is_empty()
+
+  Attempt { start: proof_only(puzzle.start), cellar: puzzle.start, moves: [] }
+}
 
 pub fn Attempt.move(edit self, direction: Direction) fails Obstacle {
+  spec next = (old @cellar).moved(direction)
+  claim if fails { next is none } else { identical(some(@cellar), next) }
+  claim identical(@start, old @start)
+
   // A move that's refused costs nothing.
   claim if fails { identical(self, old self) } else { @moves == old @moves + [direction] }
 
@@ -16,13 +30,34 @@ pub fn Attempt.move(edit self, direction: Direction) fails Obstacle {
   @moves.push(direction)
 }
 
+// Whether a move in this direction would bring a block to `landing`.
+spec fn would_land(landing: Block, direction: Direction, cellar: Cellar) -> Bool {
+  cellar.moved(direction) is some(next)
+    and any i, block in next.blocks { block == landing and block != cellar.blocks[i] }
+}
+
 // Where each block would end up, for every push that the porter could make now.
 pub fn Attempt.forecast(self) -> List<Block> {
+  claim every landing: Block {
+    result.has(landing) == any direction in Direction.all { would_land(landing, direction, @cellar) }
+  }
+
   var landings = List<Block>()
-  for direction in Direction.all {
-    var next = copy @cellar
-    next.move(direction) catch _ { continue }
+  for tried, direction in Direction.all {
+    invariant every landing: Block {
+      landings.has(landing)
+        == any earlier in Direction.all[..tried] { would_land(landing, earlier, @cellar) }
+    }
+
+    next = @cellar.moved(direction) else continue
+    spec earlier_landings = landings
     for i, block in next.blocks {
+      invariant every landing: Block {
+        landings.has(landing)
+          == (earlier_landings.has(landing)
+            or any j in 0..i { next.blocks[j] == landing and landing != @cellar.blocks[j] })
+      }
+
       if block != @cellar.blocks[i] and not landings.has(block) { landings.push(block) }
     }
   }

@@ -84,7 +84,7 @@ pub fn Cellar.move(edit self, direction: Direction) fails Obstacle {
   @porter = ahead
 }
 
-// The cellar after a move, or none if it's refused. Claims use this, since they can't call `move`.
+// The cellar after a move, or none if it's refused.
 pub fn Cellar.moved(self, direction: Direction) -> Cellar? {
   var next = copy self
   next.move(direction) catch _ { return none }
