@@ -3,7 +3,7 @@ import ../rules/advice { Advice }
 import ../rules/grid { Direction }
 import ../rules/ice { Obstacle }
 import ../rules/room { shelf_clearance }
-import ../rules/solver { lacks_ice }
+import ../rules/supply { lacks_ice }
 import ./hints { hints }
 import ./session { Refusal, session }
 

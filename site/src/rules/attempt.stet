@@ -39,7 +39,8 @@ spec fn would_land(landing: Block, direction: Direction, cellar: Cellar) -> Bool
 // Where each block would end up, for every push that the porter could make now.
 pub fn Attempt.forecast(self) -> List<Block> {
   claim every landing: Block {
-    result.has(landing) == any direction in Direction.all { would_land(landing, direction, @cellar) }
+    result.has(landing)
+      == any direction in Direction.all { would_land(landing, direction, @cellar) }
   }
 
   var landings = List<Block>()

@@ -1,7 +1,7 @@
 // A cellar at one moment of play, and the one way to change it, which is to make a move.
 import ./grid { Direction, Square, path }
 import ./ice { Block, Obstacle }
-import ./room { Room }
+import ./room { Layers, Room }
 import ./water { Water }
 
 pub type Cellar {
@@ -113,17 +113,38 @@ pub fn Cellar.block_at(self, square: Square) -> Block? {
   @blocks.first_where(block => block.occupies(square))
 }
 
-// The sizes that the empty bays are waiting for.
-pub fn Cellar.sizes_wanted(self) -> List<Int> {
-  var sizes = List<Int>()
+pub data Bay { at: Square, size: Layers }
+
+pub spec fn Cellar.is_waiting(self, bay: Bay) -> Bool {
+  @room.tile(bay.at) == :bay(bay.size) and not ice.is_occupied(@blocks, bay.at)
+}
+
+pub fn Cellar.empty_bays(self) -> List<Bay> {
+  claim every bay: Bay { result.has(bay) == @is_waiting(bay) }
+  claim result.all_distinct(bay => bay.at)
+
+  var bays = List<Bay>()
   for y, row in @room.rows {
+    invariant every bay: Bay { bays.has(bay) == (@is_waiting(bay) and bay.at.y < y) }
+    invariant bays.all_distinct(bay => bay.at)
+
     for x, tile in row {
-      if tile is :bay(size) and not ice.is_occupied(@blocks, Square { x, y }) { sizes.push(size) }
+      invariant every bay: Bay {
+        bays.has(bay) == (@is_waiting(bay) and (bay.at.y < y or bay.at.y == y and bay.at.x < x))
+      }
+
+      invariant bays.all_distinct(bay => bay.at)
+
+      at = Square { x, y }
+      if tile is :bay(size) and not ice.is_occupied(@blocks, at) { bays.push(Bay { at, size }) }
     }
   }
 
-  sizes
+  bays
 }
+
+// The sizes that the empty bays are waiting for.
+pub fn Cellar.sizes_wanted(self) -> List<Int> { @empty_bays().map(bay => Int(bay.size)) }
 
 pub fn Cellar.is_solved(self) -> Bool {
   claim result == every square: Square {

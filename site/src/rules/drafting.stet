@@ -2,7 +2,8 @@
 import ./grid { Square }
 import ./plan { Mark, Plan }
 import ./puzzle { Proposal }
-import ./solver { lacks_ice, search_limit, solve }
+import ./solver { search_limit, solve }
+import ./supply { lacks_ice }
 
 // Painting a mark over itself rubs it out, and painting the porter moves him.
 pub fn paint(edit plan: Plan, square: Square, mark: Mark) {

@@ -78,27 +78,25 @@ pub spec fn has_slid(
 
 // No block slides through one that's standing still.
 pub spec fn avoid_standing_blocks(before: [Block], after: [Block]) -> Bool {
-  before.size == after.size
-    and every i, mover in before {
-      every j, other in before {
-        if after[i] != mover and after[j] == other and not other.is_melted() {
-          not other.at.is_on_path(mover.at, after[i].at)
-        }
+  before.size == after.size and every i, mover in before {
+    every j, other in before {
+      if after[i] != mover and after[j] == other and not other.is_melted() {
+        not other.at.is_on_path(mover.at, after[i].at)
       }
     }
+  }
 }
 
 // No block overtakes another, whether or not that one moves too. The only block that can be passed
 // is one that has melted away.
 pub spec fn keep_their_order(before: [Block], after: [Block], direction: Direction) -> Bool {
-  before.size == after.size
-    and every i, rear in before {
-      every j, front in before {
-        if front.at.is_ahead_of(rear.at, direction) and not after[j].is_melted() {
-          after[j].at.is_ahead_of(after[i].at, direction)
-        }
+  before.size == after.size and every i, rear in before {
+    every j, front in before {
+      if front.at.is_ahead_of(rear.at, direction) and not after[j].is_melted() {
+        after[j].at.is_ahead_of(after[i].at, direction)
       }
     }
+  }
 }
 
 // The layer comes off at the shove, so it's the smaller block that has to fit along the way.

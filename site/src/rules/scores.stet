@@ -18,7 +18,9 @@ pub fn Scores.record(edit self, cellar: Str, moves: Int) {
   claim @best.get(cellar) == min(moves, (old @best).get(cellar) else moves)
 
   // No other cellar's result is changed, lost or invented.
-  claim every other: Text { other == cellar or @best.get(other) == (old @best).get(other) }
+  claim every other: Text {
+    other == cellar or @best.get(other) == (old @best).get(other)
+  }
 
   // Playing again never loses a result, or makes one worse.
   claim every name, earlier in old @best { @best.get(name) is some(now) and now <= earlier }
@@ -29,7 +31,9 @@ pub fn Scores.record(edit self, cellar: Str, moves: Int) {
 // Par earns three stars, and up to half as many moves again earns two.
 pub fn stars_for(moves: Int, par: Int) -> Int {
   claim 1 <= result <= 3
-  claim if par >= 0 { (result == 3) == (moves <= par) and (result >= 2) == (2 * moves <= 3 * par) }
+  claim if par >= 0 {
+    (result == 3) == (moves <= par) and (result >= 2) == (2 * moves <= 3 * par)
+  }
 
   if moves <= par { max_stars } else if moves <= par + par / 2 { 2 } else { 1 }
 }

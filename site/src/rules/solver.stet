@@ -2,6 +2,7 @@
 import ./cellar { Cellar }
 import ./grid { Direction, Square }
 import ./room { max_layers }
+import ./supply { lacks_ice }
 import ./water { max_drying_time }
 
 // The most positions that the page looks at in one search, which is more than any numbered cellar
@@ -49,16 +50,6 @@ fn moves_to(last: Int?, steps: [Step]) -> List<Direction> {
   }
 
   moves.reversed()
-}
-
-// Whether the loose blocks are too few or too small to fill the empty bays. Each bay needs a block
-// of its own, with a layer to spare for the push that brings it in.
-pub fn lacks_ice(cellar: Cellar) -> Bool {
-  wanted = cellar.sizes_wanted()
-  wanted.any(size => {
-    supply = cellar.blocks.count(block => block.size > size and not block.is_delivered(cellar.room))
-    supply < wanted.count(other => other >= size)
-  })
 }
 
 // Two positions have the same fingerprint if they look the same, however they came about.

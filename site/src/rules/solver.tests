@@ -17,13 +17,6 @@ test "it doesn't call a cellar impossible just because it gave up" {
   expect solve(played("@... .3.a"), 1) == :undecided
 }
 
-test "each bay needs a larger block of its own, which hasn't been delivered" {
-  expect not lacks_ice(played("@32ba"))
-  expect lacks_ice(played("@22ba"))
-  expect lacks_ice(played("@91ba"))
-  expect lacks_ice(played("@5da", "R"))
-}
-
 // Tries every sequence of moves, with none of the solver's shortcuts.
 fn can_solve_within(cellar: Cellar, moves: Int) -> Bool {
   cellar.is_solved()
