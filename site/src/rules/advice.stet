@@ -1,16 +1,33 @@
 // Works out a hint from wherever the player has got to.
 import ./cellar { Cellar }
 import ./grid { Direction }
-import ./puzzle { Puzzle }
+import ./puzzle { Puzzle, is_solvable, reached, solves, the_rest_solves }
 import ./solver { solve }
 
 // `go` has the steps as far as the next push, which is the last of them.
 pub type Advice = go(List<Direction>) | go_back(moves: Int) | unsure
 
+// Whether the moves can all be made, and leave the cellar solvable.
+spec fn is_safe(moves: [Direction], cellar: Cellar) -> Bool {
+  reached(cellar, moves) is some(next) and is_solvable(next)
+}
+
 // `limit` is how many positions each search may look at.
 pub fn advise(puzzle: Puzzle, played: [Direction], limit: Int) -> Advice {
+  // Following a hint never loses the cellar, and going back always finds it solvable.
+  claim if result is :go(steps) {
+    reached(puzzle.start, played) is some(now)
+      and is_safe(steps, now)
+      and (steps.size > 0 or now.is_solved())
+  }
+
+  claim if result is :go_back(moves) {
+    0 <= moves <= played.size and is_safe(played[..played.size - moves], puzzle.start)
+  }
+
   cellar = puzzle.after(played)
   if continuation(puzzle.solution, played) is some(rest) {
+    proof the_rest_solves(puzzle.solution, puzzle.start, played.size)
     return :go(through_next_push(rest, cellar))
   }
 
@@ -29,21 +46,31 @@ pub fn continuation(moves: [Direction], played: [Direction]) -> List<Direction>?
 }
 
 fn through_next_push(moves: [Direction], cellar: Cellar) -> List<Direction> {
+  proved require solves(moves, cellar)
+  claim is_safe(result, cellar) and (result.size > 0 or cellar.is_solved())
+
   var steps = List<Direction>(), square = cellar.porter
-  for direction in moves {
+  for i, direction in moves {
+    invariant steps == moves[..i]
+
     steps.push(direction)
     square = square.next(direction)
     if cellar.block_at(square) is not none { break }
   }
 
+  proof the_rest_solves(moves, cellar, steps.size)
   steps
 }
 
 // How many moves had been played when the cellar was last known to be solvable. A lost cellar stays
 // lost, so this can halve the range each time.
 fn last_solvable(puzzle: Puzzle, played: [Direction], limit: Int) -> Int {
+  claim 0 <= result <= played.size and is_safe(played[..result], puzzle.start)
+
   var solvable = 0, lost = played.size
   while lost - solvable > 1 {
+    invariant 0 <= solvable <= lost <= played.size and is_safe(played[..solvable], puzzle.start)
+
     middle = (solvable + lost) / 2
     if solve(puzzle.after(played[..middle]), limit) is :solvable(_) {
       solvable = middle

@@ -17,6 +17,27 @@ pub spec fn solves(moves: [Direction], start: Cellar) -> Bool {
   reached(start, moves) is some(end) and end.is_solved()
 }
 
+pub spec fn is_solvable(cellar: Cellar) -> Bool {
+  any moves: List<Direction> { solves(moves, cellar) }
+}
+
+// A solution that's broken off partway leaves a cellar which the rest of it solves.
+pub proof fn the_rest_solves(moves: [Direction], start: Cellar, made: Int) {
+  require solves(moves, start), 0 <= made <= moves.size
+  claim reached(start, moves[..made]) is some(partway) and solves(moves[made..], partway)
+
+  moves_join(start, moves[..made], moves[made..])
+}
+
+proof fn moves_join(start: Cellar, first: [Direction], second: [Direction]) {
+  claim match reached(start, first) {
+    some(partway) => identical(reached(start, first + second), reached(partway, second))
+    none => reached(start, first + second) is none
+  }
+
+  if second.size > 0 { moves_join(start, first, second[..second.size - 1]) }
+}
+
 // The cellar after these moves, or none if one of them is refused.
 pub fn replay(start: Cellar, moves: [Direction]) -> Cellar? {
   claim identical(result, reached(start, moves))
