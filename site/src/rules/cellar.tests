@@ -1,4 +1,5 @@
-import ./helpers { played }
+import random
+import ./helpers { played, random_cellar }
 
 fn wetness(cellar: Cellar) -> Text {
   cellar.room.squares().map(square => "{cellar.water.moves_left(square)}").join("")
@@ -52,4 +53,25 @@ test "a cellar is solved once every bay is filled, whatever ice is left" {
   half_done = played("a2@3b9", "L")
   expect half_done.sizes_wanted() == [2] and not half_done.is_solved()
   expect played("a2@3b9", "LRR").is_solved()
+}
+
+test "random moves in a random cellar go as they do in the model" {
+  var rng = random.new(each(0..500))
+  (start, first_model) = random_cellar(30, edit rng)
+  var cellar = start, model = first_model
+  for _ in 0..80 {
+    direction = Direction.all[rng.below(4)]
+    (next, next_model) = (cellar.moved(direction), model.after(direction.letter[0]))
+    expect (next is none) == (next_model is none)
+    cellar = next else cellar
+    model = next_model else model
+
+    expect model.index(cellar.porter.x, cellar.porter.y) == model.porter
+    expect cellar.is_solved() == model.is_solved()
+    for square in cellar.room.squares() {
+      at = model.index(square.x, square.y)
+      expect (cellar.block_at(square)?.size else 0) == model.ice[at]
+      expect cellar.water.moves_left(square) == model.water[at]
+    }
+  }
 }
