@@ -1,5 +1,7 @@
+import random
 import ./campaign { levels }
-import ./helpers { moves_of }
+import ./helpers { moves_of, random_cellar }
+import ./puzzle { issue }
 
 fn advice_after(letters: Str, limit: Int = 10_000) -> Advice {
   advise(levels[0].puzzle(), moves_of(letters), limit)
@@ -18,4 +20,47 @@ test "a lost cellar is traced back to the move that lost it" {
 
 test "a search that gives up doesn't call the cellar lost" {
   expect advice_after("D", limit: 1) == :unsure
+}
+
+test "after random moves, a hint is on a shortest way, or goes back no farther than it must" {
+  set_time_limit(2m)
+  var rng = random.new(3), hints = 0, ways_back = 0
+  for _ in 0..1000 {
+    (start, first_model) = random_cellar(12, edit rng)
+    :solvable(solution) = solve(start, 100_000) else continue
+    puzzle = issue(start, solution) else continue
+
+    // `models` has the position before each move, and after the last.
+    var played = List<Direction>(), models = List.filled(1, first_model)
+    for _ in 0..rng.below(25) {
+      direction = Direction.all[rng.below(4)]
+      next = models[played.size].after(direction.letter[0]) else continue
+      if next.is_solved() { break }
+      played.push(direction)
+      models.push(next)
+    }
+
+    now = models[played.size]
+    match advise(puzzle, played, 100_000) {
+      :go(steps) => {
+        var model = now
+        for i, direction in steps {
+          next = model.after(direction.letter[0]) else panic("a hint's move was refused")
+          is_push = next.ice != model.ice
+          expect is_push == (i == steps.size - 1)
+          model = next
+        }
+
+        expect model.fewest_moves().map(rest => steps.size + rest) == now.fewest_moves()
+        hints += 1
+      }
+      :go_back(moves) => {
+        expect models.find_where(model => model.fewest_moves() is none) == models.size - moves
+        ways_back += 1
+      }
+      :unsure => panic("such a small cellar should be decided")
+    }
+  }
+
+  expect hints >= 100 and ways_back >= 20
 }

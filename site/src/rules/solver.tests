@@ -1,6 +1,6 @@
 import random
 import ./puzzle
-import ./helpers { moves_of, played }
+import ./helpers { moves_of, played, random_cellar }
 
 test "it finds the shortest way, or knows that there's none" {
   expect solve(played("@... .3.a"), 1000) == :solvable(moves_of("DRR"))
@@ -45,4 +45,27 @@ test "it agrees with trying every sequence of moves" {
   }
 
   expect solved >= 20
+}
+
+// These cellars have up to four blocks of any size, several bays, and any drying time.
+test "it finds as short a solution as the model does, or agrees that there's none" {
+  set_time_limit(2m)
+  var rng = random.new(2), solved = 0, with_several_bays = 0, lost_with_enough_ice = 0
+  for _ in 0..3000 {
+    (cellar, model) = random_cellar(16, edit rng)
+    match solve(cellar, 1_000_000) {
+      :solvable(moves) => {
+        expect model.fewest_moves() == moves.size
+        if moves.size > 0 { solved += 1 }
+        if cellar.sizes_wanted().size > 1 { with_several_bays += 1 }
+      }
+      :impossible => {
+        expect model.fewest_moves() is none
+        if not lacks_ice(cellar) { lost_with_enough_ice += 1 }
+      }
+      :undecided => panic("such a small cellar should be decided")
+    }
+  }
+
+  expect solved >= 800 and with_several_bays >= 100 and lost_with_enough_ice >= 1000
 }
