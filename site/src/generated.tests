@@ -1,7 +1,9 @@
-import test_tabs { BrowserTab, becomes_true, open_tab, wait }
+import test_tabs { BrowserTab, becomes_true, css, open_blank_tab, open_tab, wait }
 import time
+import ./play/narration { narrate }
 import ./reading { play, text_of }
 import ./rules/grid { spell }
+import ./rules/helpers { played }
 
 with test_tabs
 
@@ -49,4 +51,23 @@ test "a daily result is kept for that day alone" {
   tab.reload()
   await_cellar(tab)
   expect text_of(tab, "#best") == "–"
+}
+
+// The page runs the generator as Wasm, which the generator's own tests don't.
+test "a date or a number gives its pinned cellar, and finds the result that was saved for it" {
+  set_time_limit(2m)
+  (address, zone, plan, drying_time, best) = each(
+    ("/random/7", "UTC", ".#=.#..b ....7.2e .....#4. .=...#.. ##..#@.#", 8, "31"),
+    ("/daily", "UTC", "c2.5.... .#...... ....#@.. ##.#=#..", 8, "32"),
+    // It's 09:00 UTC on the first of March, and still February in Honolulu.
+    ("/daily", "Pacific/Honolulu", "..##..@= ..##..#. ...#.... b2....5.", 9, "33"),
+  )
+
+  tab = open_blank_tab()
+  tab.set_time_zone(zone)
+  tab.store(:local, "scores", `{"best":{"random 7":31,"2027-03-01":32,"2027-02-28":33}}`)
+  tab.visit(address)
+  await_cellar(tab)
+  expect tab.attribute(css("#board"), "aria-label") == narrate(played(plan))
+  expect tab.is_visible("Trails last {drying_time} moves") and text_of(tab, "#best") == best
 }

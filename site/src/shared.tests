@@ -10,6 +10,20 @@ test "a linked cellar is played against the solution that came with it" {
   expect tab.is_visible("You beat par by 2.") and text_of(tab, "#best") == "2"
 }
 
+test "a linked cellar's result is filed under its plan and drying time, whatever the solution" {
+  (query, best) = each(
+    ("plan=@3.a&drying=4&solution=RR", "7"),
+    ("plan=@3.a&drying=4&solution=RLRR", "7"),
+    ("plan=@3.a&drying=5&solution=RR", "–"),
+    ("plan=@3.a.&drying=4&solution=RR", "–"),
+  )
+
+  tab = open_tab("/")
+  tab.store(:local, "scores", `{"best":{"@3.a 4":7}}`)
+  tab.visit("/shared?{query}")
+  expect text_of(tab, "#best") == best
+}
+
 test "a link is refused unless its solution replays" {
   query = each(
     "",

@@ -20,7 +20,8 @@ const beam_width = 12
 // Drafts that take more positions than this to solve are dropped, to keep the wait short.
 const draft_search_limit = 4000
 
-// The same seed always gives the same cellar.
+// The same seed always gives the same cellar, and has to go on doing so, since best results are
+// filed under it. pinned/generated.txt has a sample.
 export fn generate(seed: Int) -> Proposal? {
   var rng = random.new(seed)
   for drafts in 0..max_drafts {

@@ -11,3 +11,17 @@ test "the seed alone decides the cellar" {
   expect generate(7)?.solution == generate(7)?.solution
   expect generate(7)?.solution != generate(8)?.solution
 }
+
+// Each line has a seed, and its cellar's drying time and plan. A date's seed is its digits.
+const pinned: Str = embed "pinned/generated.txt"
+
+// Best results are filed under the date or the number, so don't just update the list if this fails.
+// Either undo the change, or file the new cellars' results under new names in generated.stet. The
+// cause may be in the solver, the routes or the rules, which all steer the generator.
+test "each date and number still gives the cellar that its best result was for" {
+  set_time_limit(2m)
+  line = pinned.lines()[each(0..60)]
+  seed = line.cut(' ').0.to_int() else panic("the line has no seed")
+  plan = generate(seed)?.plan else panic("no cellar was found")
+  expect "{seed} {plan.drying_time} {plan.text()}" == line
+}
