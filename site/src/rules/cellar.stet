@@ -27,13 +27,16 @@ pub fn Cellar.of(
   Cellar { room: Frozen.of(room), porter, blocks, water }
 }
 
+pub spec fn Cellar.allows(self, direction: Direction) -> Bool {
+  target = @porter.next(direction)
+  @room.tile(target).is_walkable() and ice.can_push(@blocks, target, direction, @room)
+}
+
 // The porter takes a step, and pushes whatever is in the way.
 pub fn Cellar.move(edit self, direction: Direction) fails Obstacle {
   spec before = old self
   spec target = before.porter.next(direction)
-  claim succeeds
-    == (before.room.tile(target).is_walkable()
-      and ice.can_push(before.blocks, target, direction, before.room))
+  claim succeeds == before.allows(direction)
   claim if fails { identical(self, before) } else { @porter == target }
   claim @room == before.room and @blocks.size == before.blocks.size
   claim @water.drying_time == before.water.drying_time
@@ -55,6 +58,7 @@ pub fn Cellar.move(edit self, direction: Direction) fails Obstacle {
   // No block goes through another.
   claim ice.avoid_standing_blocks(before.blocks, @blocks)
   claim ice.keep_their_order(before.blocks, @blocks, direction)
+  claim ice.are_stopped_from_the_front(before.blocks, @blocks, direction, @room, before.water)
 
   // Every path is freshly wet, and all other water is one move nearer to dry.
   claim if succeeds {

@@ -99,6 +99,28 @@ pub spec fn keep_their_order(before: [Block], after: [Block], direction: Directi
   }
 }
 
+// A block that could have skated on was stopped by one in front of it, and not by one from behind.
+pub spec fn are_stopped_from_the_front(
+  before: [Block],
+  after: [Block],
+  direction: Direction,
+  room: Room,
+  water: Water,
+) -> Bool {
+  before.size == after.size and every i, block in after {
+    block == before[i]
+      or not could_skate_on(block, direction, room, water)
+      or any j, other in after {
+        other.occupies(block.at.next(direction))
+          and before[j].at.is_ahead_of(before[i].at, direction)
+      }
+  }
+}
+
+spec fn could_skate_on(block: Block, direction: Direction, room: Room, water: Water) -> Bool {
+  water.is_wet(block.at) and room.tile(block.at.next(direction)).admits(block.size)
+}
+
 // The layer comes off at the shove, so it's the smaller block that has to fit along the way.
 fn slide(block: Block, direction: Direction, blocks: [Block], room: Room, water: Water) -> Block {
   require not block.is_melted()
@@ -158,6 +180,9 @@ pub fn push(
 
   claim if succeeds { avoid_standing_blocks(blocks, result) }
   claim if succeeds { keep_their_order(blocks, result, direction) }
+  claim if succeeds {
+    are_stopped_from_the_front(blocks, result, direction, room, water)
+  }
 
   index = blocks.find_where(block => block.occupies(square)) else return copy blocks
   block = blocks[index]

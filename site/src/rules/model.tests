@@ -39,7 +39,13 @@ fn Model.fits(self, at: Int, size: Int) -> Bool {
 
 // The position after a move, which is one of the letters UDLR, or none if it's refused.
 pub fn Model.after(self, letter: u8) -> Model? {
-  step = match letter { 'U' => -@width; 'D' => @width; 'L' => -1; else => 1 }
+  step = match letter {
+    'U' => -@width
+    'D' => @width
+    'L' => -1
+    else => 1
+  }
+
   porter = @porter + step
   if @floor[porter] is '#' | '=' { return none }
   var row = List<Int>(), end = porter

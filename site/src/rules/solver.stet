@@ -1,6 +1,7 @@
 // Finds a shortest solution by a breadth-first search, using the same moves as the player.
 import ./cellar { Cellar }
 import ./grid { Direction, Square }
+import ./likeness
 import ./puzzle { reached, solves }
 import ./room { max_layers }
 import ./supply { lacks_ice }
