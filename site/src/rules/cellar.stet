@@ -15,14 +15,21 @@ pub type Cellar {
   claim ice.are_well_placed(@blocks, @room)
   claim @room.tile(@porter).is_walkable() and not ice.is_occupied(@blocks, @porter)
 
-// This is none if something is where it can't be.
+  // The solver numbers the squares row by row, which only works for those inside a rectangle.
+  claim @room.is_rectangle()
+  claim every square: Square {
+    if @water.is_wet(square) { @room.tile(square) != :wall }
+  }
+
+// This is none if the room is ragged, or something is where it can't be.
 pub fn Cellar.of(
   take room: Room,
   porter: Square,
   take blocks: List<Block>,
   take water: Water,
 ) -> Cellar? {
-  if not ice.are_well_placed(blocks, room) { return none }
+  if not room.is_rectangle() or not ice.are_well_placed(blocks, room) { return none }
+  if water.puddles().any(puddle => room.tile(puddle.0) == :wall) { return none }
   if not room.tile(porter).is_walkable() or ice.is_occupied(blocks, porter) { return none }
   Cellar { room: Frozen.of(room), porter, blocks, water }
 }

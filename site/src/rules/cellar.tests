@@ -55,6 +55,20 @@ test "a cellar is solved once every bay is filled, whatever ice is left" {
   expect played("a2@3b9", "LRR").is_solved()
 }
 
+test "there's no cellar with a ragged room, or with anything where it can't be" {
+  room = Room { rows: [[:stone, :shelf], [:stone, :wall]] }
+  (stone, shelf, wall) = (Square { x: 0, y: 0 }, Square { x: 1, y: 0 }, Square { x: 1, y: 1 })
+  expect Cellar.of(room, stone, [Block { at: shelf, size: 2 }], Water(5)) is not none
+  expect Cellar.of(room, stone, [Block { at: shelf, size: 3 }], Water(5)) is none
+  expect Cellar.of(room, stone, [Block { at: stone, size: 2 }], Water(5)) is none
+  expect Cellar.of(room, shelf, [], Water(5)) is none
+  expect Cellar.of(Room { rows: [[:stone], [:stone, :stone]] }, stone, [], Water(5)) is none
+
+  var water = Water(5)
+  water.soak([wall])
+  expect Cellar.of(room, stone, [], water) is none
+}
+
 test "random moves in a random cellar go as they do in the model" {
   var rng = random.new(each(0..500))
   (start, first_model) = random_cellar(30, edit rng)

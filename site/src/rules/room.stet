@@ -25,6 +25,7 @@ pub data Room { rows: List<List<Tile>> }
 
 pub fn Room.width(self) -> Int { @rows.first()?.size else 0 }
 pub fn Room.height(self) -> Int { @rows.size }
+pub fn Room.is_rectangle(self) -> Bool { @rows.all(row => row.size == @width()) }
 
 // Everything outside the room is wall.
 pub fn Room.tile(self, square: Square) -> Tile {

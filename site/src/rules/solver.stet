@@ -1,11 +1,9 @@
 // Finds a shortest solution by a breadth-first search, using the same moves as the player.
 import ./cellar { Cellar }
-import ./grid { Direction, Square }
-import ./likeness
+import ./fingerprint { fingerprint }
+import ./grid { Direction }
 import ./puzzle { reached, solves }
-import ./room { max_layers }
 import ./supply { lacks_ice }
-import ./water { max_drying_time }
 
 // The most positions that the page looks at in one search, which is more than any numbered cellar
 // has. It's lower for a crowded cellar, since each of its positions takes more memory.
@@ -87,25 +85,4 @@ fn moves_to(last: Int?, steps: [Step]) -> List<Direction> {
   }
 
   moves.reversed()
-}
-
-// Two positions have the same fingerprint if they look the same, however they came about.
-fn fingerprint(cellar: Cellar) -> List<Int> {
-  width = cellar.room.width()
-  var parts: List<Int> = [code(cellar.porter, width, 0)]
-  for block in cellar.blocks {
-    if not block.is_melted() { parts.push(code(block.at, width, block.size)) }
-  }
-
-  for (square, moves_left) in cellar.water.puddles() {
-    parts.push(code(square, width, max_layers + moves_left))
-  }
-
-  parts.sorted()
-}
-
-// One number for a thing and its square. Things are numbered from the porter, through each size of
-// block, to each age of water.
-fn code(square: Square, width: Int, thing: Int) -> Int {
-  (square.y * width + square.x) * (1 + max_layers + max_drying_time) + thing
 }

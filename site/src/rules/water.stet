@@ -8,6 +8,7 @@ pub type DryingTime = Int where 1 <= it <= max_drying_time
 
 // Each square remembers when it'll be dry, so a move only has to advance the clock.
 pub type Water { pub readonly drying_time: DryingTime, now: Size, dry_at: Map<Square, Size> }
+  claim every _, dry_at in @dry_at { dry_at <= @now + @drying_time }
 
 pub fn Water.new(drying_time: DryingTime) -> Water { Water { drying_time, now: 0, dry_at: Map() } }
 
@@ -21,8 +22,18 @@ pub fn Water.is_wet(self, square: Square) -> Bool { @moves_left(square) > 0 }
 
 // Each wet square, with the moves that it has left.
 pub fn Water.puddles(self) -> List<(Square, Int)> {
+  claim every puddle in result { @is_wet(puddle.0) and puddle.1 == @moves_left(puddle.0) }
+  claim every square: Square {
+    if @is_wet(square) { result.has((square, @moves_left(square))) }
+  }
+
   var puddles = List<(Square, Int)>()
   for square, dry_at in @dry_at {
+    invariant every puddle in puddles { @is_wet(puddle.0) and puddle.1 == @moves_left(puddle.0) }
+    invariant every done: Square {
+      if @is_wet(done) and not _rest.has(done) { puddles.has((done, @moves_left(done))) }
+    }
+
     if dry_at > @now { puddles.push((square, dry_at - @now)) }
   }
 
