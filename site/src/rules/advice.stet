@@ -25,6 +25,9 @@ pub fn advise(puzzle: Puzzle, played: [Direction], limit: Int) -> Advice {
     0 <= moves <= played.size and is_safe(played[..played.size - moves], puzzle.start)
   }
 
+  // The player is only told that there's no way to finish if that's so.
+  claim if result is :go_back(_) { not is_safe(played, puzzle.start) }
+
   cellar = puzzle.after(played)
   if continuation(puzzle.solution, played) is some(rest) {
     proof the_rest_solves(puzzle.solution, puzzle.start, played.size)

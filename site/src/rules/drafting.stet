@@ -1,7 +1,7 @@
 // The changes that the workshop makes to a plan, and its report on the result.
 import ./grid { Square }
 import ./plan { Mark, Plan }
-import ./puzzle { Proposal }
+import ./puzzle { Proposal, is_solvable, solves }
 import ./solver { search_limit, solve }
 import ./supply { lacks_ice }
 
@@ -26,6 +26,15 @@ pub fn resize(edit plan: Plan, width: Size, height: Size) {
 pub type Report = no_porter | no_bay | too_little_ice | impossible | too_open | sound(Proposal)
 
 pub fn inspect(plan: Plan) -> Report {
+  // A cellar that can be solved is never turned down as one that can't.
+  claim if result is :too_little_ice | :impossible {
+    plan.cellar() is some(cellar) and not is_solvable(cellar)
+  }
+
+  claim if result is :sound(proposal) {
+    proposal.plan == plan and plan.cellar() is some(cellar) and solves(proposal.solution, cellar)
+  }
+
   cellar = plan.cellar() else return :no_porter
   if cellar.sizes_wanted().is_empty() { return :no_bay }
   if lacks_ice(cellar) { return :too_little_ice }

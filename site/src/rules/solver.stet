@@ -1,9 +1,12 @@
 // Finds a shortest solution by a breadth-first search, using the same moves as the player.
 import ./cellar { Cellar }
-import ./fingerprint { fingerprint }
+import ./fingerprint { describes, fingerprint, one_fingerprint_means_alike }
 import ./grid { Direction }
-import ./puzzle { reached, solves }
-import ./supply { lacks_ice }
+import ./likeness { alike_cellars_allow_the_same, alike_cellars_stay_alike, look_alike }
+import ./puzzle { is_solvable, reached, solves, the_rest_solves }
+import ./supply { lacks_ice, looks_lost }
+
+part proofs/solver
 
 // The most positions that the page looks at in one search, which is more than any numbered cellar
 // has. It's lower for a crowded cellar, since each of its positions takes more memory.
@@ -18,58 +21,64 @@ type Step { parent: Int?, direction: Direction }
 
 // The verdict is `undecided` if it would take more than `limit` positions to tell.
 pub fn solve(start: Cellar, limit: Int) -> Verdict {
-  claim if result is :solvable(moves) { solves(moves, start) }
+  claim if result is :solvable(moves) { solves(moves, start) and needs_at_least(moves.size, start) }
+  claim if result is :impossible { not is_solvable(start) }
 
   if start.is_solved() { return :solvable([]) }
   if lacks_ice(start) { return :impossible }
   var steps = List<Step>(), seen = Set.of([fingerprint(start)]), queue = Deque<(Cellar, Int?)>()
   queue.push_back((start, none))
 
+  // These are all the positions that have been queued, and how many of them are done with.
+  spec var found: [Found] = [Found { cellar: start, depth: 0 }]
+  spec var done = 0
+
   while queue.pop_front() is some((cellar, parent)) {
     invariant are_linked(steps) and are_reached(queue.items(), steps, start)
+    invariant is_queue_of(found, done, queue.items(), steps) and are_all_found(seen, found)
+    invariant is_breadth_first(found, done, start)
 
     if steps.size > limit { return :undecided }
-    for direction in Direction.all {
+    spec here = found[done]
+    for tried, direction in Direction.all {
       invariant are_linked(steps) and are_reached(queue.items(), steps, start)
       invariant is_reached(cellar, parent, steps, start)
+      invariant is_queue_of(found, done + 1, queue.items(), steps) and are_all_found(seen, found)
+      invariant is_breadth_first(found, done, start) and identical(found[done], here)
+      invariant identical(here.cellar, cellar) and here.depth == way_to(parent, steps).size
+      invariant every earlier in Direction.all[..tried] { is_followed(here, earlier, found) }
 
       var next = cellar
       next.move(direction) catch _ { continue }
       if cellar.block_at(next.porter) is not none {
-        if next.is_solved() { return :solvable(moves_to(parent, steps) + [direction]) }
+        if next.is_solved() {
+          proof solutions_lie_deeper(found, done, start)
+          return :solvable(moves_to(parent, steps) + [direction])
+        }
+
         if lacks_ice(next) { continue }
       }
 
-      if not seen.add(fingerprint(next)) { continue }
+      prove not next.is_solved()
+      key = fingerprint(next)
+      proof a_seen_position_is_covered(key, next, seen, found, done, start)
+      if not seen.add(key) { continue }
+      spec found = found + [Found { cellar: next, depth: here.depth + 1 }]
       queue.push_back((next, steps.size))
       steps.push(Step { parent, direction })
     }
+
+    spec done += 1
   }
 
+  proof solutions_lie_deeper(found, done, start)
   :impossible
 }
 
-// Each step's parent comes before it.
-spec fn are_linked(steps: [Step]) -> Bool {
-  every i, step in steps {
-    if step.parent is some(parent) { 0 <= parent < i }
+spec fn needs_at_least(count: Int, start: Cellar) -> Bool {
+  every moves: List<Direction> {
+    if solves(moves, start) { moves.size >= count }
   }
-}
-
-// The moves from the start, through each step's parent, to the last step.
-spec fn way_to(last: Int?, steps: [Step]) -> [Direction] {
-  index = last else return []
-  step = steps.get(index) else return []
-  way_to(step.parent, steps[..index]) + [step.direction]
-}
-
-spec fn is_reached(cellar: Cellar, last: Int?, steps: [Step], start: Cellar) -> Bool {
-  (if last is some(index) { 0 <= index < steps.size })
-    and identical(some(cellar), reached(start, way_to(last, steps)))
-}
-
-spec fn are_reached(queue: [(Cellar, Int?)], steps: [Step], start: Cellar) -> Bool {
-  every entry in queue { is_reached(entry.0, entry.1, steps, start) }
 }
 
 fn moves_to(last: Int?, steps: [Step]) -> List<Direction> {

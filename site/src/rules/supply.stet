@@ -2,16 +2,22 @@
 import ./cellar { Bay, Cellar }
 import ./grid { Direction, Square }
 import ./ice { Block }
-import ./puzzle { reached, solves }
+import ./likeness { look_alike }
+import ./puzzle { is_solvable, reached, solves }
 import ./room { Room }
+
+// No cellar that looks like this one can be solved.
+pub spec fn looks_lost(cellar: Cellar) -> Bool {
+  every twin: Cellar {
+    if look_alike(twin, cellar) { not is_solvable(twin) }
+  }
+}
 
 // Whether the loose blocks are too few or too small to fill the empty bays. Each bay needs a block
 // of its own, with a layer to spare for the push that brings it in.
 pub fn lacks_ice(cellar: Cellar) -> Bool {
   // A cellar that could still be solved is never given up.
-  claim if result {
-    every moves: List<Direction> { not solves(moves, cellar) }
-  }
+  claim if result { not is_solvable(cellar) and looks_lost(cellar) }
 
   // It does notice a bay for which no larger block is left.
   claim every bay: Bay {
@@ -19,14 +25,17 @@ pub fn lacks_ice(cellar: Cellar) -> Bool {
   }
 
   bays = cellar.empty_bays()
-  prove every moves: List<Direction> {
-    if solves(moves, cellar) {
-      every bay in bays { demand(bays, bay.size) <= supply(cellar, bay.size) }
+  prove every twin: Cellar {
+    every moves: List<Direction> {
+      every bay in bays {
+        if look_alike(twin, cellar) and solves(moves, twin) {
+          demand(bays, bay.size) <= supply(cellar, bay.size)
+        }
+      }
     }
   } by {
-    prove every bay in bays { demand(bays, bay.size) <= supply(cellar, bay.size) } by {
-      a_solution_needs_enough_ice(cellar, moves, bays, bay.size)
-    }
+    a_solution_needs_enough_ice(twin, moves, bays, bay.size)
+    alike_cellars_have_as_much(twin, cellar, bay.size)
   }
 
   bays.any(bay => supply(cellar, bay.size) < demand(bays, bay.size))
@@ -84,4 +93,17 @@ proof fn a_solution_needs_enough_ice(start: Cellar, moves: [Direction], bays: [B
     prove every bay in large { squares.has(bay.at) }
     pigeonhole(large, bay => bay.at, squares)
   }
+}
+
+proof fn alike_cellars_have_as_much(a: Cellar, b: Cellar, size: Int) {
+  require look_alike(a, b), size >= 0
+  claim supply(a, size) <= supply(b, size)
+
+  prove a.blocks.filter(block => can_supply(block, size, a.room)).all_distinct(block => block)
+
+  pigeonhole(
+    a.blocks.filter(block => can_supply(block, size, a.room)),
+    block => block,
+    b.blocks.filter(block => can_supply(block, size, b.room)),
+  )
 }
