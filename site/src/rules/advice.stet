@@ -53,9 +53,7 @@ fn through_next_push(moves: [Direction], cellar: Cellar) -> List<Direction> {
   claim is_safe(result, cellar) and (result.size > 0 or cellar.is_solved())
 
   var steps = List<Direction>(), square = cellar.porter
-  for i, direction in moves {
-    invariant steps == moves[..i]
-
+  for direction in moves {
     steps.push(direction)
     square = square.next(direction)
     if cellar.block_at(square) is not none { break }
@@ -72,6 +70,7 @@ fn last_solvable(puzzle: Puzzle, played: [Direction], limit: Int) -> Int {
 
   var solvable = 0, lost = played.size
   while lost - solvable > 1 {
+    // The lower end only moves up to a position that the solver has solved.
     invariant 0 <= solvable <= lost <= played.size and is_safe(played[..solvable], puzzle.start)
 
     middle = (solvable + lost) / 2

@@ -44,12 +44,7 @@ pub fn Attempt.forecast(self) -> List<Block> {
   }
 
   var landings = List<Block>()
-  for tried, direction in Direction.all {
-    invariant every landing: Block {
-      landings.has(landing)
-        == any earlier in Direction.all[..tried] { would_land(landing, earlier, @cellar) }
-    }
-
+  for direction in Direction.all {
     next = @cellar.moved(direction) else continue
     spec earlier_landings = landings
     for i, block in next.blocks {

@@ -136,9 +136,6 @@ pub fn Cellar.empty_bays(self) -> List<Bay> {
 
   var bays = List<Bay>()
   for y, row in @room.rows {
-    invariant every bay: Bay { bays.has(bay) == (@is_waiting(bay) and bay.at.y < y) }
-    invariant bays.all_distinct(bay => bay.at)
-
     for x, tile in row {
       invariant every bay: Bay {
         bays.has(bay) == (@is_waiting(bay) and (bay.at.y < y or bay.at.y == y and bay.at.x < x))

@@ -100,13 +100,7 @@ pub proof fn one_fingerprint_means_alike(numbers: [Int], a: Cellar, b: Cellar) {
   require describes(numbers, a), describes(numbers, b)
   claim look_alike(a, b)
 
-  prove every square: Square {
-    every thing: Thing { shows(a, square, thing) == shows(b, square, thing) }
-  }
-
   prove shows(a, a.porter, 0)
-  prove every block in a.blocks { block.is_melted() or shows(a, block.at, block.size) }
-  prove every block in b.blocks { block.is_melted() or shows(b, block.at, block.size) }
   prove every square: Square {
     (if a.water.is_wet(square) { shows(a, square, max_layers + a.water.moves_left(square)) })
       and (if b.water.is_wet(square) { shows(b, square, max_layers + b.water.moves_left(square)) })

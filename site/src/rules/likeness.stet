@@ -113,10 +113,6 @@ proof fn twin_gets_no_farther(a: Move, i: Int, b: Move, j: Int, direction: Direc
       }
     } by {
       prove b.from.blocks.has(a.from.blocks[k])
-      if b.from.blocks.find(a.from.blocks[k]) is some(l) {
-        prove are_twins(a.from, k, b.from, l)
-        prove b.to.blocks[l] == other
-      }
     }
   }
 }

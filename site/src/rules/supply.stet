@@ -99,8 +99,6 @@ proof fn alike_cellars_have_as_much(a: Cellar, b: Cellar, size: Int) {
   require look_alike(a, b), size >= 0
   claim supply(a, size) <= supply(b, size)
 
-  prove a.blocks.filter(block => can_supply(block, size, a.room)).all_distinct(block => block)
-
   pigeonhole(
     a.blocks.filter(block => can_supply(block, size, a.room)),
     block => block,

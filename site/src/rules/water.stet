@@ -29,11 +29,6 @@ pub fn Water.puddles(self) -> List<(Square, Int)> {
 
   var puddles = List<(Square, Int)>()
   for square, dry_at in @dry_at {
-    invariant every puddle in puddles { @is_wet(puddle.0) and puddle.1 == @moves_left(puddle.0) }
-    invariant every done: Square {
-      if @is_wet(done) and not _rest.has(done) { puddles.has((done, @moves_left(done))) }
-    }
-
     if dry_at > @now { puddles.push((square, dry_at - @now)) }
   }
 
