@@ -71,3 +71,16 @@ test "a date or a number gives its pinned cellar, and finds the result that was 
   expect tab.attribute(css("#board"), "aria-label") == narrate(played(plan))
   expect tab.is_visible("Trails last {drying_time} moves") and text_of(tab, "#best") == best
 }
+
+test "going back to an earlier random cellar brings back that cellar, and not just its number" {
+  set_time_limit(2m)
+  tab = open_tab("/random/7")
+  await_cellar(tab)
+  first = tab.attribute(css("#board"), "aria-label")
+  tab.click("Random")
+  await_cellar(tab)
+  expect tab.attribute(css("#board"), "aria-label") != first
+  tab.back()
+  await_cellar(tab)
+  expect text_of(tab, "h1") == "Order no. 7" and tab.attribute(css("#board"), "aria-label") == first
+}

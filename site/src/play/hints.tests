@@ -50,3 +50,26 @@ test "a hint is withdrawn if the player undoes past where it was asked for" {
   tab.press("z")
   expect status(tab).starts_with("Every push melts")
 }
+
+test "the way back is to the start, if that's farther than Undo remembers" {
+  set_time_limit(2m)
+  tab = open_tab("/")
+  tab.click("Turn sound off")
+  play(tab, "RRRR" + "LR".repeat(500))
+  expect hint(tab) == "There's no way to finish from here. There still was 1,001 moves ago."
+  tab.click("Go back")
+  expect move_count(tab) == 0
+}
+
+test "a hint's arrow points the way of the push" {
+  (query, angle) = each(
+    ("plan=@2a&solution=R", 0),
+    ("plan=@%202%20a&solution=D", 90),
+    ("plan=a2@&solution=L", 180),
+    ("plan=a%202%20@&solution=U", 270),
+  )
+
+  tab = open_tab("/shared?{query}&drying=4")
+  expect hint(tab).starts_with("Push ")
+  expect tab.attribute(css(".nudge path"), "transform") == "rotate({angle})"
+}

@@ -22,3 +22,13 @@ test "a cellar needs exactly one porter" {
 test "a plan is written as it was read" {
   expect plan_of("#.~= @19a ...h").text() == "#.~= @19a ...h"
 }
+
+// Links and the workshop's draft both hold a plan as text.
+test "every mark that the workshop can paint is read back as itself, in the largest plan" {
+  marks: List<Mark> = List.filled_by(9, i => Mark.block(i + 1))
+    + List.filled_by(8, i => Mark.bay(i + 1))
+    + [:wall, :stone, :spill, :shelf, :porter]
+  rows = List.filled_by(10, y => List.filled_by(10, x => marks[(y * 10 + x) % marks.size]))
+  plan = Plan { rows, drying_time: 12 }
+  expect Plan.parse(plan.text(), 12) == plan
+}
