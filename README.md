@@ -23,23 +23,30 @@ Serve site/dist at the top of a site, with index.html for any path that isn't a 
 These are **proved**, for every cellar and every move:
 
 1. A push removes exactly one layer from each block that moves, and none from any other.
-2. Sliding is decided by the floor as it was before the push. A block goes straight, crosses only wet squares, and stops on a wet one only if something's in its way. It never passes through a block that's standing still.
+2. Sliding is decided by the floor as it was before the push. A block goes straight, crosses only wet squares, and stops on a wet one only if something's in its way. It never passes through or overtakes another block, unless that one has melted away.
 3. A push moves the whole row of touching blocks, and nothing else. A move is refused exactly when the porter or a block in that row doesn't fit the next square, or the row has a delivered block. A refused move changes nothing.
 4. A push wets each block's path, from where it stood to where it stops. Every move takes all other water one move nearer to dry.
 5. A bay holds only a block of its marked size, and that block never moves again. A cellar is solved exactly when every bay has one.
 6. No block larger than 2 is ever under a shelf, and nor is the porter. Nothing is in a wall, or shares a square.
-7. Playing again never makes a best result worse. Keeping results in the browser is only tested.
+7. Two cellars that look alike still do after the same move, however they came about.
+8. **Every cellar is issued with a replayed solution.** The replay runs each time one is opened, whether it's numbered, generated or from a link. A `Puzzle`, the only thing that can be played, is made exactly when the cellar starts unsolved, no move of the solution is refused, and every bay ends up filled.
+9. An attempt's cellar is always where its counted moves lead from the puzzle's start. Its forecast has just the places where the next push could leave a block.
+10. A solution that the solver finds works, and no shorter one does. If the solver, a hint or the workshop finds that a cellar can't be finished, or that too much ice has melted, it can't be.
+11. Following a hint leaves the cellar solvable. So does going back as many moves as it says.
+12. Recording a win keeps the better of it and the earlier result, and changes no other cellar's. Moves earn the stars that are given above.
 
-**Every cellar is issued with a replayed solution.** That's checked each time one is opened, whether it's numbered, generated or from a link. What's proved is that a `Puzzle`, the only thing that can be played, can't be made without passing the check. The short loop that does the replaying is only tested.
-
-The proofs cover calls that return, so they don't rule out a panic. They take the grid's geometry, such as which way is up, as given.
+**Where the proofs stop.** They cover calls that return, so they don't rule out a panic or a search that never ends. They take the grid's geometry, such as which way is up, as given. They start from a cellar, and not from the plan or link that it was read from, and they end before the page, which has to pass them the right values and show their answers. Nothing proves that the solver reaches a verdict. In a large, open cellar it may give up, and says so.
 
 These are **only tested**:
 
-- The solver finds a shortest solution, and is right when it finds none. It's compared with trying every short sequence of moves in 300 small cellars. In a large, open cellar it may give up, and says so.
-- Each numbered cellar's par is the fewest moves possible. A linked cellar's par is the length of the link's solution, so that one may be beaten.
+- Reading a plan, and the geometry. rules/model.tests is a second, plain version of the game that shares no code with the first, and the two are played side by side in 500 random cellars.
+- The solver doesn't give up on a small cellar. In 3,000 of them, with up to four blocks, several bays and any drying time, it agrees with the model's search of every position.
+- In small cellars, a hint is on a shortest way and ends at the next push, and the way back is no longer than it has to be. In a linked cellar, hints follow the link's solution for as long as the player does.
+- A walking route is a shortest one, and pushes nothing.
+- Each numbered cellar's par is the fewest moves possible, which a test has the solver confirm. A linked cellar's par is the length of the link's solution, so that one may be beaten.
 - The generator finds a cellar for each seed that was tried, with a solution that skates and spends a spare block.
-- Hints, walking routes, stars, and what the page draws and says.
+- A date, a number or a name goes on giving the same cellar, which matters because best results are filed under it. rules/pinned/ has all twenty numbered cellars and a sample of 60 generated ones, so a change that touches only other seeds would get past it.
+- Undo, redo and restart, keeping results in the browser, and what the page draws and says.
 
 The choice of sound for a move is tested, but how it sounds isn't.
 
@@ -55,7 +62,7 @@ The choice of sound for a move is tested, but how it sounds isn't.
 
 | In site/src | What's there |
 |-|-|
-| rules/ | The game, with no vars or views. Start with ice.stet, cellar.stet and puzzle.stet, which have most of the claims |
+| rules/ | The game, with no vars or views. Start with ice.stet, cellar.stet and puzzle.stet, which have the claims about play. The solver's proof is in proofs/solver.stet, and rests on supply.stet, fingerprint.stet and likeness.stet |
 | picture/ | The SVG drawings |
 | play/ | The screen on which a cellar is played |
 | workshop/ | The editor |
