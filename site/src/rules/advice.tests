@@ -1,7 +1,7 @@
 import random
 import ./campaign { levels }
-import ./helpers { moves_of, random_cellar }
-import ./puzzle { issue }
+import ./helpers { moves_of, plan_of, random_cellar }
+import ./puzzle { Proposal, issue }
 
 fn advice_after(letters: Str, limit: Int = 10_000) -> Advice {
   advise(levels[0].puzzle(), moves_of(letters), limit)
@@ -20,6 +20,17 @@ test "a lost cellar is traced back to the move that lost it" {
 
 test "a search that gives up doesn't call the cellar lost" {
   expect advice_after("D", limit: 1) == :unsure
+}
+
+// With so low a limit, the solver can only decide the last few positions.
+test "one bad push in a cellar that's too open to search costs one move, and not all of them" {
+  plan = plan_of("@9.......a .......... a.......9. ..........")
+  puzzle = Proposal { plan, solution: moves_of("RRRRRRRRDRDLLLLLLLL") }.issued()
+    else panic("the solution doesn't solve it")
+
+  // The player either follows the solution, or leaves it at once and does as well.
+  blunder = moves_of(each("", "DU") + "RRRRRRRRDRDLLLLLLLULD")
+  expect advise(puzzle, blunder, 100) == :go_back(1)
 }
 
 test "after random moves, a hint is on a shortest way, or goes back no farther than it must" {
