@@ -12,6 +12,14 @@ spec fn is_safe(moves: [Direction], cellar: Cellar) -> Bool {
   reached(cellar, moves) is some(next) and is_solvable(next)
 }
 
+// Whether the solver can finish from before this move, and rules out just the positions since.
+spec fn is_seen_to_lose(move: Int, puzzle: Puzzle, played: [Direction], limit: Int) -> Bool {
+  every made in 0..=played.size {
+    verdict = solve(puzzle.after(played[..made]), limit)
+    (verdict is :impossible) == (made > move) and (made != move or verdict is :solvable(_))
+  }
+}
+
 // `limit` is how many positions each search may look at.
 pub fn advise(puzzle: Puzzle, played: [Direction], limit: Int) -> Advice {
   // Following a hint never loses the cellar, and going back always finds it solvable.
@@ -27,6 +35,18 @@ pub fn advise(puzzle: Puzzle, played: [Direction], limit: Int) -> Advice {
 
   // The player is only told that there's no way to finish if that's so.
   claim if result is :go_back(_) { not is_safe(played, puzzle.start) }
+
+  // Going back keeps every move that followed the issued solution.
+  claim if result is :go_back(moves) {
+    played.size - moves >= played.common_prefix(puzzle.solution).size
+  }
+
+  // If the solver can tell which move lost the cellar, every move before that one is kept.
+  claim if result is :go_back(moves) {
+    every kept in 0..played.size {
+      if is_seen_to_lose(kept, puzzle, played, limit) { played.size - moves >= kept }
+    }
+  }
 
   cellar = puzzle.after(played)
   if continuation(puzzle.solution, played) is some(rest) {
