@@ -32,7 +32,7 @@ These are **proved**, for every cellar and every move:
 8. **Every cellar is issued with a replayed solution.** The replay runs each time one is opened, whether it's numbered, generated or from a link. A `Puzzle`, the only thing that can be played, is made exactly when the cellar starts unsolved, no move of the solution is refused, and every bay ends up filled.
 9. An attempt's cellar is always where its counted moves lead from the puzzle's start. Its forecast has just the places where the next push could leave a block.
 10. A solution that the solver finds works, and no shorter one does. If the solver, a hint or the workshop finds that a cellar can't be finished, or that too much ice has melted, it can't be.
-11. Following a hint leaves the cellar solvable. So does going back as many moves as it says.
+11. Following a hint leaves the cellar solvable. So does going back as many moves as it says. That keeps every move that followed the issued solution, and if the solver can tell which move lost the cellar, every move before that one.
 12. Recording a win keeps the better of it and the earlier result, and changes no other cellar's. Moves earn the stars that are given above.
 
 **Where the proofs stop.** They cover calls that return, so they don't rule out a panic or a search that never ends. They take the grid's geometry, such as which way is up, as given. They start from a cellar, and not from the plan or link that it was read from, and they end before the page, which has to pass them the right values and show their answers. Nothing proves that the solver reaches a verdict. In a large, open cellar it may give up, and says so.
@@ -41,7 +41,7 @@ These are **only tested**:
 
 - Reading a plan, and the geometry. rules/model.tests is a second, plain version of the game that shares no code with the first, and the two are played side by side in 500 random cellars.
 - The solver doesn't give up on a small cellar. In 3,000 of them, with up to four blocks, several bays and any drying time, it agrees with the model's search of every position.
-- In small cellars, a hint is on a shortest way and ends at the next push, and the way back is no longer than it has to be. In a linked cellar, hints follow the link's solution for as long as the player does.
+- In small cellars, a hint is on a shortest way and ends at the next push, and the way back is no longer than it has to be. Where the solver gives up, it may be longer. In a linked cellar, hints follow the link's solution for as long as the player does.
 - A walking route is a shortest one, and pushes nothing.
 - Each numbered cellar's par is the fewest moves possible, which a test has the solver confirm. A linked cellar's par is the length of the link's solution, so that one may be beaten.
 - The generator finds a cellar for each seed that was tried, with a solution that skates and spends a spare block.

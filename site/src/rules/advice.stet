@@ -86,18 +86,45 @@ fn through_next_push(moves: [Direction], cellar: Cellar) -> List<Direction> {
 // How many moves had been played when the cellar was last known to be solvable. A lost cellar stays
 // lost, so this can halve the range each time.
 fn last_solvable(puzzle: Puzzle, played: [Direction], limit: Int) -> Int {
-  claim 0 <= result <= played.size and is_safe(played[..result], puzzle.start)
+  claim played.common_prefix(puzzle.solution).size <= result <= played.size
+  claim is_safe(played[..result], puzzle.start)
+  claim every kept in 0..played.size {
+    if is_seen_to_lose(kept, puzzle, played, limit) { result >= kept }
+  }
 
-  var solvable = 0, lost = played.size
-  while lost - solvable > 1 {
-    // The lower end only moves up to a position that the solver has solved.
-    invariant 0 <= solvable <= lost <= played.size and is_safe(played[..solvable], puzzle.start)
+  followed = played.common_prefix(puzzle.solution).size
+  proof the_rest_solves(puzzle.solution, puzzle.start, followed)
+  prove played[..followed] == puzzle.solution[..followed]
 
-    middle = (solvable + lost) / 2
+  // A position that the solver gives up on may not be lost, so this looks past those first.
+  var solvable = followed, not_ruled_out = followed, lost = played.size
+  while lost - not_ruled_out > 1 {
+    invariant followed <= solvable <= not_ruled_out <= lost <= played.size
+    invariant is_safe(played[..solvable], puzzle.start)
+    invariant every kept in 0..played.size {
+      if is_seen_to_lose(kept, puzzle, played, limit) {
+        kept < lost and (not_ruled_out < kept or solvable >= kept)
+      }
+    }
+
+    middle = (not_ruled_out + lost) / 2
+    verdict = solve(puzzle.after(played[..middle]), limit)
+    if verdict is :impossible { lost = middle } else { not_ruled_out = middle }
+    if verdict is :solvable(_) { solvable = middle }
+  }
+
+  // If it gave up just before the cellar was seen to be lost, this settles for somewhere earlier.
+  spec surely_solvable = solvable
+  var unsolved = not_ruled_out
+  while unsolved - solvable > 1 {
+    invariant surely_solvable <= solvable <= unsolved <= played.size
+    invariant is_safe(played[..solvable], puzzle.start)
+
+    middle = (solvable + unsolved) / 2
     if solve(puzzle.after(played[..middle]), limit) is :solvable(_) {
       solvable = middle
     } else {
-      lost = middle
+      unsolved = middle
     }
   }
 

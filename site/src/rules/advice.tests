@@ -1,7 +1,7 @@
 import random
 import ./campaign { levels }
 import ./helpers { moves_of, plan_of, random_cellar }
-import ./puzzle { Proposal, issue }
+import ./puzzle { Proposal, issue, replay }
 
 fn advice_after(letters: Str, limit: Int = 10_000) -> Advice {
   advise(levels[0].puzzle(), moves_of(letters), limit)
@@ -74,4 +74,24 @@ test "after random moves, a hint is on a shortest way, or goes back no farther t
   }
 
   expect hints >= 100 and ways_back >= 20
+}
+
+test "where the solver gives up, the way back still ends just before a position it can't solve" {
+  var rng = random.new(4), before_giving_up = 0
+  for _ in 0..600 {
+    puzzle = levels[rng.below(8)].puzzle()
+    limit = rng.between(5, 100)
+    var played = List<Direction>()
+    for _ in 0..rng.below(30) {
+      next = played + [Direction.all[rng.below(4)]]
+      if replay(puzzle.start, next) is some(cellar) and not cellar.is_solved() { played = next }
+    }
+
+    :go_back(moves) = advise(puzzle, played, limit) else continue
+    verdict = solve(puzzle.after(played[..played.size - moves + 1]), limit)
+    expect verdict is not :solvable(_)
+    if verdict is :undecided { before_giving_up += 1 }
+  }
+
+  expect before_giving_up >= 20
 }
