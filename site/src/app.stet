@@ -1,5 +1,6 @@
 // The page's front door. Each other screen gives its own address.
 import site
+import ./background { BrowserThreads, Threads }
 import ./directory
 import ./generated
 import ./numbered { Numbered }
@@ -10,6 +11,8 @@ import ./workshop/workshop
 
 // The generator is about four times as fast in Wasm.
 const config = site.Config { wasm: ["site/src/rules/generator"] }
+
+with Threads = BrowserThreads {}
 
 view Page() at "/" {
   // This is a var so that the cellar stays on the screen once it's solved.

@@ -1,7 +1,7 @@
 // The screens for cellars that are made on the spot.
 import locale
 import router
-import worker
+import ./background
 import ./play/play { Play }
 import ./rules/generator { generate }
 import ./rules/puzzle { Puzzle }
@@ -36,7 +36,7 @@ view Generated(seed: Int, place: Str, name: Str, saved_as: Str) {
 
   task dig {
     chosen = seed
-    found = await worker.run(() => generate(chosen))
+    found = await background.try_run(() => generate(chosen))
     @digging = :finished((found else none)?.issued())
   }
 

@@ -1,5 +1,5 @@
 // Asks for hints, and keeps each one for as long as it applies.
-import worker
+import ../background
 import ../rules/advice { Advice, advise, continuation }
 import ../rules/grid { Direction }
 import ../rules/puzzle { Puzzle }
@@ -21,7 +21,7 @@ pub helper hints(puzzle: Puzzle, played: List<Direction>) {
     restart if running
 
     (question, asked_at) = (copy puzzle, copy played)
-    found = await worker.run(() => advise(question, asked_at, search_limit(question.start)))
+    found = await background.try_run(() => advise(question, asked_at, search_limit(question.start)))
     @answer = (asked_at, found else :unsure)
   }
 }

@@ -1,6 +1,6 @@
 // Has the solver look at the plan after each change, and offers its link once it can be solved.
 import browser
-import worker
+import ../background
 import ../rules/drafting { Report, inspect }
 import ../rules/plan { Plan }
 import ../shared { link_to }
@@ -31,7 +31,7 @@ pub view Inspection(plan: Plan) {
     @copy_label = "Copy link"
     await sleep(pause)
     current = copy plan
-    found = await worker.run(() => inspect(current))
+    found = await background.try_run(() => inspect(current))
     @report = found else inspect(current)
   }
 
