@@ -1,5 +1,6 @@
 // The page's front door. Each other screen gives its own address.
 import site
+import worker
 import ./background { BrowserThreads, Threads }
 import ./directory
 import ./generated
@@ -13,6 +14,9 @@ import ./workshop/workshop
 const config = site.Config { wasm: ["site/src/rules/generator"] }
 
 with Threads = BrowserThreads {}
+
+// Only these two have to deal with a missing worker, so no other code can take that for an answer.
+claim never uses worker.Workers except [background.run, generated.dig]
 
 view Page() at "/" {
   // This is a var so that the cellar stays on the screen once it's solved.

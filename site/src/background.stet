@@ -19,3 +19,8 @@ pub fn try_run<R: Owned + Copy>(job: pure fn() -> R uses nothing) -> R? {
   if not Threads.has_workers() { return none }
   await worker.run(job)
 }
+
+// If no worker can be started, this does the job here, and the page has to wait for it.
+pub fn run<R: Owned + Copy>(job: pure fn() -> R uses nothing) -> R {
+  await try_run(job) else job()
+}

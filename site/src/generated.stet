@@ -7,7 +7,12 @@ import ./rules/generator { generate }
 import ./rules/puzzle { Puzzle }
 import ./shell { Heading, Lost, Shell }
 
-type Digging = under_way | finished(Puzzle?)
+pub type Digging = under_way | finished(Puzzle?)
+
+pub fn dig(seed: Int) -> Digging {
+  found = await background.try_run(() => generate(seed))
+  :finished((found else none)?.issued())
+}
 
 view Daily() at "/daily" {
   // This is read once, so that midnight doesn't change a cellar that's being played.
@@ -34,11 +39,7 @@ view RandomCellar(seed: Int) at "/random/{seed}" {
 view Generated(seed: Int, place: Str, name: Str, saved_as: Str) {
   var digging = Digging.under_way
 
-  task dig {
-    chosen = seed
-    found = await background.try_run(() => generate(chosen))
-    @digging = :finished((found else none)?.issued())
-  }
+  task start_digging { @digging = await dig(seed) }
 
   match @digging {
     :under_way => <Waiting/>
