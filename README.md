@@ -46,6 +46,7 @@ These are **only tested**:
 - Each numbered cellar's par is the fewest moves possible, which a test has the solver confirm. A linked cellar's par is the length of the link's solution, so that one may be beaten.
 - The generator finds a cellar for each seed that was tried, with a solution that skates and spends a spare block.
 - A date, a number or a name goes on giving the same cellar, which matters because best results are filed under it. rules/pinned/ has all twenty numbered cellars and a sample of 60 generated ones, so a change that touches only other seeds would get past it.
+- If no worker can be started, as when the connection has gone, hints and the workshop still work, and Daily and Random offer to try again.
 - Undo, redo and restart, keeping results in the browser, and what the page draws and says.
 
 The choice of sound for a move is tested, but how it sounds isn't.

@@ -21,6 +21,4 @@ pub fn try_run<R: Owned + Copy>(job: pure fn() -> R uses nothing) -> R? {
 }
 
 // If no worker can be started, this does the job here, and the page has to wait for it.
-pub fn run<R: Owned + Copy>(job: pure fn() -> R uses nothing) -> R {
-  await try_run(job) else job()
-}
+pub fn run<R: Owned + Copy>(job: pure fn() -> R uses nothing) -> R { await try_run(job) else job() }

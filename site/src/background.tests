@@ -1,4 +1,4 @@
-import test_tabs { open_tab, wait }
+import test_tabs { becomes_true, open_tab, wait }
 import ./reading { play, status, text_of }
 
 data NoWorkers {}
@@ -7,8 +7,9 @@ NoWorkers is Threads {
   fn has_workers(self) -> Bool { false }
 }
 
-test "with no worker, a hint doesn't tell the player to restart"
-    with test_tabs, Threads = NoWorkers {} {
+with test_tabs, Threads = NoWorkers {}
+
+test "with no worker, a hint doesn't tell the player to restart" {
   tab = open_tab("/")
   play(tab, "D")
   tab.click("Hint")
@@ -16,9 +17,18 @@ test "with no worker, a hint doesn't tell the player to restart"
   expect status(tab) == "Go up, right, then push right."
 }
 
-test "with no worker, the daily cellar isn't said not to exist"
-    with test_tabs, Threads = NoWorkers {} {
-  tab = open_tab("/daily")
+test "with no worker, the workshop still tries the plan" {
+  tab = open_tab("/workshop")
+  wait(1s)
+  expect status(tab) == "The foreman solved it in 12 moves."
+}
+
+test "with no worker, a generated cellar isn't said not to exist, and can be asked for again" {
+  set_time_limit(2m)
+  tab = open_tab(each("/daily", "/random/7"))
   wait(1s)
   expect text_of(tab, "h1") == "The foreman can't be reached"
+  Threads.has_workers.answer_next(true)
+  tab.click("Try again")
+  expect becomes_true(1m, () => tab.is_visible("Delivery note"))
 }

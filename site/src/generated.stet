@@ -7,11 +7,12 @@ import ./rules/generator { generate }
 import ./rules/puzzle { Puzzle }
 import ./shell { Heading, Lost, Shell }
 
-pub type Digging = under_way | finished(Puzzle?)
+pub type Digging = under_way | no_worker | finished(Puzzle?)
 
+// Only a worker runs the generator, since otherwise every screen would have to wait for its Wasm.
 pub fn dig(seed: Int) -> Digging {
-  found = await background.try_run(() => generate(seed))
-  :finished((found else none)?.issued())
+  found = await background.try_run(() => generate(seed)) else return :no_worker
+  :finished(found?.issued())
 }
 
 view Daily() at "/daily" {
@@ -39,10 +40,15 @@ view RandomCellar(seed: Int) at "/random/{seed}" {
 view Generated(seed: Int, place: Str, name: Str, saved_as: Str) {
   var digging = Digging.under_way
 
-  task start_digging { @digging = await dig(seed) }
+  task start_digging {
+    run while @digging is :under_way
+
+    @digging = await dig(seed)
+  }
 
   match @digging {
     :under_way => <Waiting/>
+    :no_worker => <Unreachable on.retry={@digging = :under_way}/>
     :finished(none) => <Lost/>
     :finished(some(puzzle)) => {
       <Play
@@ -65,6 +71,16 @@ view Waiting() {
       <p class="row" role="status">
         <span class="spinner"></span>"The foreman solves each one before you get the key."
       </p>
+    </main>
+  </Shell>
+}
+
+view Unreachable(on.retry) {
+  <Shell name="Not loaded">
+    <main>
+      <Heading above="Not loaded" name="The foreman can't be reached"/>
+      <p>"The part of the game that digs cellars didn't arrive. Check your connection."</p>
+      <button class="primary" autofocus on.click={on.retry()}>"Try again"</button>
     </main>
   </Shell>
 }

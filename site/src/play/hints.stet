@@ -21,8 +21,8 @@ pub helper hints(puzzle: Puzzle, played: List<Direction>) {
     restart if running
 
     (question, asked_at) = (copy puzzle, copy played)
-    found = await background.try_run(() => advise(question, asked_at, search_limit(question.start)))
-    @answer = (asked_at, found else :unsure)
+    found = await background.run(() => advise(question, asked_at, search_limit(question.start)))
+    @answer = (asked_at, found)
   }
 }
 

@@ -31,8 +31,7 @@ pub view Inspection(plan: Plan) {
     @copy_label = "Copy link"
     await sleep(pause)
     current = copy plan
-    found = await background.try_run(() => inspect(current))
-    @report = found else inspect(current)
+    @report = await background.run(() => inspect(current))
   }
 
   action copy_link(link: Href) {
