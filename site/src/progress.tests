@@ -62,3 +62,15 @@ test "saved scores that can't be read don't stop the game" {
   play(tab, "RRRURD")
   expect text_of(tab, "#best") == "6"
 }
+
+test "a half-played cellar is still there after a look at another screen, or a reload" {
+  tab = open_tab("/cellars/2")
+  play(tab, "URD")
+  tab.click("Cellars")
+  tab.back()
+  expect move_count(tab) == 3
+  play(tab, "L")
+  tab.reload()
+  play(tab, "DRRDRU")
+  expect tab.is_visible("Right on par.")
+}
