@@ -15,12 +15,14 @@ table Key | press: Str {
   undo    | "z"
   redo    | "y"
   restart | "r"
+  reload  | ""
+  leave   | ""
 }
 
 type Keys = List<Key> where it.size <= 40
 
 // The cellar is so small that keys pressed at random often solve it, and often lose it.
-test "after any keys, the board is where the counted moves lead, and Best is the least win" (
+test "after any keys and reloads, the board is where the counted moves lead, and Best is the least win" (
   keys: Keys,
 ) {
   set_time_limit(2m)
@@ -32,7 +34,22 @@ test "after any keys, the board is where the counted moves lead, and Best is the
   // These are all the positions that Undo and Redo can reach, each as its moves.
   var timeline: List<List<Direction>> = [[]], at = 0, best: Int? = none
   for key in keys {
-    tab.press(key.press)
+    match key {
+      :reload => tab.reload()
+      :leave => {
+        tab.click("The Shrinking Ice Blocks")
+        tab.back()
+      }
+      else => tab.press(key.press)
+    }
+
+    // A cellar opens where it was left, with each of its moves to undo, unless it was finished.
+    if key is :reload | :leave {
+      kept = if is_win(start, timeline[at]) { [] } else { copy timeline[at] }
+      timeline = List.filled_by(kept.size + 1, made => copy kept[..made])
+      at = kept.size
+    }
+
     var next = copy timeline[at]
     if key == :undo { at = max(at - 1, 0) }
     if key == :redo { at = min(at + 1, timeline.size - 1) }
