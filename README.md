@@ -7,7 +7,7 @@ A crate puzzle in a warm cellar. Every push melts a layer off a block and leaves
 - **Hint** (H) shows the way to the next push, or takes you back to before the cellar was lost. **Solution** plays the whole thing.
 - **Workshop** lets you draw a cellar, and gives you a link to it once the solver has solved it.
 
-Par earns three stars, and up to half as many moves again earns two. Your best results and your draft stay in your browser. A cellar that's half played starts over at a reload.
+Par earns three stars, and up to half as many moves again earns two. Your best results, your draft and the moves in each half-played cellar stay in your browser, if it has room. A cellar that's played in two tabs keeps the moves of the one that moved last.
 
 The page is HTML and SVG, written in Stet. Stet's pages are experimental, and this one has only been tried in Chromium.
 
@@ -47,7 +47,7 @@ These are **only tested**:
 - The generator finds a cellar for each seed that was tried, with a solution that skates and spends a spare block.
 - A date, a number or a name goes on giving the same cellar, which matters because best results are filed under it. rules/pinned/ has all twenty numbered cellars and a sample of 60 generated ones, so a change that touches only other seeds would get past it.
 - If no worker can be started, as when the connection has gone, hints and the workshop still work, and Daily and Random offer to try again.
-- Undo, redo and restart, keeping results in the browser, and what the page draws and says.
+- Undo, redo and restart, keeping results and moves in the browser, and what the page draws and says.
 
 The choice of sound for a move is tested, but how it sounds isn't.
 

@@ -74,3 +74,21 @@ test "a half-played cellar is still there after a look at another screen, or a r
   play(tab, "DRRDRU")
   expect tab.is_visible("Right on par.")
 }
+
+test "each cellar keeps its own moves, and a finished one keeps none" {
+  (first, second) = (open_tab("/"), open_tab("/cellars/3"))
+  play(first, "RR")
+  play(second, "U")
+  first.visit("/cellars/3")
+  second.visit("/cellars/1")
+  expect move_count(first) == 1 and move_count(second) == 2
+  play(second, "RURD")
+  expect second.stored_keys(:local) == ["scores", "unfinished/Somebody spilled"]
+}
+
+test "saved moves that can't be read, are refused or finish the cellar leave it at its start" {
+  tab = open_tab("/cellars")
+  tab.store(:local, "unfinished/First delivery", each("slush", "RRLLL", "RRRURD"))
+  tab.visit("/")
+  expect move_count(tab) == 0 and tab.is_disabled("Undo") and text_of(tab, "#best") == "–"
+}

@@ -14,14 +14,21 @@ import ./session { session }
 import ./status { Status }
 import ./victory { Victory }
 
-// The best result is kept under `saved_as`. The children are the ways to go on
-// after a win.
+// The best result and any unfinished attempt are kept under `saved_as`. The children are the ways
+// to go on after a win.
 pub view Play(puzzle: Puzzle, place: Str, name: Str, tip: Str, saved_as: Str, children: view()) {
-  live game = session(puzzle, on.solve: progress.record(saved_as, value))
+  var saved_moves = progress.unfinished(saved_as)
+  live game = session(puzzle, @saved_moves, on.solve: progress.record(saved_as, value))
   live best = progress.best(saved_as)
   live foreman = hints(puzzle, @game.attempt.moves)
   var is_watching = false
   var listener = shortcuts.Listener()
+
+  task save_moves {
+    restart on @game.attempt.moves
+
+    progress.set_unfinished(saved_as, if @game.is_solved { [] } else { @game.attempt.moves })
+  }
 
   fn obey(order: Order) {
     match order {

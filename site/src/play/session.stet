@@ -12,10 +12,21 @@ const walking_pace = 120ms
 
 pub type Refusal = blocked(Direction, Obstacle) | distant_block | no_route
 
-// `on.solve` is sent the number of moves that it took.
-pub helper session(puzzle: Puzzle, on.solve: Int) {
-  pub var attempt = Attempt(puzzle)
-  var history = undo.History<Attempt>.new()
+// A history in which each of the moves can be undone.
+fn history_of(moves: [Direction], puzzle: Puzzle) -> undo.History<Attempt> {
+  var history = undo.History<Attempt>.new(), attempt = Attempt(puzzle)
+  for direction in moves {
+    history.record(attempt)
+    attempt.move(direction) catch _ { panic("one of an attempt's moves was refused") }
+  }
+
+  history
+}
+
+// It carries on from `saved_moves`. `on.solve` is sent the number of moves that it took.
+pub helper session(puzzle: Puzzle, saved_moves: List<Direction>, on.solve: Int) {
+  pub var attempt = Attempt.resumed(puzzle, saved_moves)
+  var history = history_of(@attempt.moves, puzzle)
 
   // Undo, redo and restart all keep to this puzzle.
   tested claim @attempt.cellar == puzzle.after(@attempt.moves)

@@ -2,7 +2,7 @@
 import ./cellar { Cellar }
 import ./grid { Direction }
 import ./ice { Block, Obstacle }
-import ./puzzle { Puzzle, reached }
+import ./puzzle { Puzzle, reached, replay }
 
 pub type Attempt {
   pub readonly start: ProofOnly<Cellar>,
@@ -16,6 +16,19 @@ pub fn Attempt.new(puzzle: Puzzle) -> Attempt {
   claim identical(result.start, puzzle.start) and result.moves.is_empty()
 
   Attempt { start: proof_only(puzzle.start), cellar: puzzle.start, moves: [] }
+}
+
+// Takes up an attempt from its saved moves, or starts afresh if they leave nothing to play.
+pub fn Attempt.resumed(puzzle: Puzzle, moves: [Direction]) -> Attempt {
+  spec is_unfinished = reached(puzzle.start, moves) is some(cellar) and not cellar.is_solved()
+  claim identical(result.start, puzzle.start)
+  claim if is_unfinished { result.moves == moves } else { result.moves.is_empty() }
+
+  if replay(puzzle.start, moves) is some(cellar) and not cellar.is_solved() {
+    return Attempt { start: proof_only(puzzle.start), cellar, moves }
+  }
+
+  Attempt(puzzle)
 }
 
 pub fn Attempt.move(edit self, direction: Direction) fails Obstacle {
