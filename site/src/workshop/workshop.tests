@@ -60,3 +60,12 @@ test "undo can't erase what another tab has drawn" {
   put(second, "Shelf", 2, 1)
   expect first.is_disabled("Undo") and drawn(first, "shelf") == ["0,0 ≤2", "1,0 ≤2"]
 }
+
+// Another version of the page may have allowed a larger plan, or had other marks.
+test "a saved draft whose plan can't be read is set aside, and not drawn over" {
+  draft = each(`{"plan":"@2a........","drying_time":3}`, `{"plan":"@2a?","drying_time":3}`)
+  tab = open_tab("/workshop")
+  tab.store(:local, "draft", draft)
+  put(tab, "Shelf", 1, 1)
+  expect drawn(tab, "shelf") == ["0,0 ≤2"] and tab.stored(:local, "draft.unread") == draft
+}
