@@ -12,12 +12,16 @@ Draft is Json
 
 fn Draft.parsed(self) -> Plan? { Plan.parse(@plan, @drying_time) }
 
+// The slot keeps a copy of any text that this refuses, before it saves over it.
+fn read_draft(text: Str) -> Draft? {
+  draft = try json.try_decode<Draft>(text)
+  if draft.parsed() is none { none } else { draft }
+}
+
 var history = undo.History<Plan>.new()
-live saved = storage.slot("draft", Draft {}, on.outside_change: @history.clear())
+live saved = storage.slot("draft", Draft {}, from_text: read_draft, on.outside_change: @history.clear())
 
-pub live plan =
-  @saved.value.parsed() else Draft {}.parsed() else panic("the sample plan can't be read")
-
+pub live plan = @saved.value.parsed() else panic("the workshop saved a plan that it can't read")
 pub live can_undo = @history.can_undo()
 
 pub type Change =
