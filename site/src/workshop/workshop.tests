@@ -69,3 +69,12 @@ test "a saved draft whose plan can't be read is set aside, and not drawn over" {
   put(tab, "Shelf", 1, 1)
   expect drawn(tab, "shelf") == ["0,0 ≤2"] and tab.stored(:local, "draft.unread") == draft
 }
+
+test "one Undo too many can be taken back" {
+  tab = open_tab("/workshop")
+  put(tab, "Shelf", 1, 1)
+  tab.click("Undo")
+  tab.click("Redo")
+  tab.reload()
+  expect drawn(tab, "shelf") == ["0,0 ≤2"]
+}
