@@ -78,3 +78,38 @@ test "one Undo too many can be taken back" {
   tab.reload()
   expect drawn(tab, "shelf") == ["0,0 ≤2"]
 }
+
+type Edit = paint(column: u8, row: u8) | narrow | widen | dry_sooner | clear | undo | redo
+type Edits = List<Edit> where it.size <= 12
+
+fn picture(tab: BrowserTab) -> List<Text> {
+  [tab.value("Width"), tab.value("Trails last")]
+    + tab.texts(css("#board .block, #board .bay"))
+    + [tab.stored(:local, "draft") else ""]
+}
+
+test "whatever is done to a drawing, one more press brings it back" (edits: Edits) {
+  set_time_limit(2m)
+  tab = open_tab("/workshop")
+  put(tab, "Ice 9", 7, 4)
+  for change in edits {
+    before = picture(tab)
+    match change {
+      :paint(column, row) => put(tab, "Ice 9", column % 3 + 1, row % 4 + 1)
+      :narrow => tab.type("Width", "3")
+      :widen => tab.type("Width", "8")
+      :dry_sooner => tab.type("Trails last", "2")
+      :clear => tab.click("Clear")
+      :undo => if tab.is_enabled("Undo") { tab.click("Undo") }
+      :redo => if tab.is_enabled("Redo") { tab.click("Redo") }
+    }
+
+    after = picture(tab)
+    if after == before { continue }
+    (back, forth) = if change is :undo { ("Redo", "Undo") } else { ("Undo", "Redo") }
+    tab.click(back)
+    expect picture(tab) == before
+    tab.click(forth)
+    expect picture(tab) == after
+  }
+}
