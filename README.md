@@ -5,7 +5,7 @@ A crate puzzle in a warm cellar. Every push melts a layer off a block and leaves
 - **Play** with the arrow keys or WASD, by swiping, or by tapping a square. Z undoes, Y redoes and R restarts. A dashed outline shows where a push would end.
 - **Cellars** has twenty, of which the first eight teach the game. **Daily** and **Random** make new ones.
 - **Hint** (H) shows the way to the next push, or takes you back to before the cellar was lost. **Solution** plays the whole thing.
-- **Workshop** lets you draw a cellar, and gives you a link to it once the solver has solved it.
+- **Workshop** lets you draw a cellar, and gives you a link to it once the solver has solved it. Its Undo and Redo last until a reload, or until another tab changes the draft.
 
 Par earns three stars, and up to half as many moves again earns two. Your best results, your draft and the moves in each half-played cellar stay in your browser, if it has room. A cellar that's played in two tabs keeps the moves of the one that moved last.
 

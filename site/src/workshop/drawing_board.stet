@@ -23,6 +23,7 @@ live saved = storage.slot("draft", Draft {}, from_text: read_draft, on.outside_c
 
 pub live plan = @saved.value.parsed() else panic("the workshop saved a plan that it can't read")
 pub live can_undo = @history.can_undo()
+pub live can_redo = @history.can_redo()
 
 pub type Change =
   | paint(Square, Mark)
@@ -47,6 +48,11 @@ pub fn make(change: Change) {
 pub fn take_back() {
   var earlier = copy @plan
   if @history.undo(edit earlier) { save(earlier) }
+}
+
+pub fn redo() {
+  var later = copy @plan
+  if @history.redo(edit later) { save(later) }
 }
 
 fn save(latest: Plan) {

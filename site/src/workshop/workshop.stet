@@ -54,6 +54,9 @@ view Workshop() at "/workshop" {
           <button disabled={not drawing_board.can_undo} on.click={drawing_board.take_back()}>
             <Icon name={icons.undo_2}/>"Undo"
           </button>
+          <button disabled={not drawing_board.can_redo} on.click={drawing_board.redo()}>
+            <Icon name={icons.redo_2}/>"Redo"
+          </button>
           <button on.click={make(:clear)}><Icon name={icons.eraser}/>"Clear"</button>
         </div>
       </aside>
