@@ -84,3 +84,14 @@ test "going back to an earlier random cellar brings back that cellar, and not ju
   await_cellar(tab)
   expect text_of(tab, "h1") == "Order no. 7" and tab.attribute(css("#board"), "aria-label") == first
 }
+
+test "in a tab that was left open overnight, Daily leads to the new day's cellar" {
+  set_time_limit(2m)
+  tab = open_tab("/daily")
+  await_cellar(tab)
+  wait(24h)
+  expect text_of(tab, "h1") == "Mar 1, 2027"
+  tab.click("Daily")
+  await_cellar(tab)
+  expect text_of(tab, "h1") == "Mar 2, 2027"
+}
