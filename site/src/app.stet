@@ -18,11 +18,19 @@ with Threads = BrowserThreads {}
 // Only these two have to deal with a missing worker, so no other code can take that for an answer.
 claim never uses worker.Workers except [background.run, generated.dig]
 
+fn next_cellar() -> Int { progress.first_unsolved() else 1 }
+
 view Page() at "/" {
   // This is a var so that the cellar stays on the screen once it's solved.
-  var number = progress.first_unsolved() else 1
+  var number = next_cellar()
 
-  <Numbered number={@number}/>
+  task pick_again {
+    restart on shell.fresh_picks
+
+    @number = next_cellar()
+  }
+
+  <Numbered key={@number} number={@number}/>
 }
 
 view NotFound() at else { <Lost/> }

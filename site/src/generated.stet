@@ -1,6 +1,7 @@
 // The screens for cellars that are made on the spot.
 import locale
 import router
+import time
 import ./background
 import ./play/play { Play }
 import ./rules/generator { generate }
@@ -15,11 +16,22 @@ pub fn dig(seed: Int) -> Digging {
   :finished(found?.issued())
 }
 
+fn today() -> time.Date {
+  locale.local_date(Clock.now()) else panic("the clock is off the calendar")
+}
+
 view Daily() at "/daily" {
-  // This is read once, so that midnight doesn't change a cellar that's being played.
-  var day = locale.local_date(Clock.now()) else panic("the clock is off the calendar")
+  // This is a var so that midnight doesn't change a cellar that's being played.
+  var day = today()
+
+  task pick_again {
+    restart on shell.fresh_picks
+
+    @day = today()
+  }
 
   <Generated
+    key="{@day}"
     seed={@day.year * 10_000 + @day.month * 100 + @day.day}
     place="The daily cellar"
     name={locale.date(@day)}

@@ -6,6 +6,10 @@ import ./help { Help }
 import ./picture/scenery { Paints }
 import ./sounds { SoundSwitch }
 
+// A link to the address that's showing doesn't start its screen over. So a screen that picks a
+// cellar as it opens watches this, and picks again.
+pub var fresh_picks = 0
+
 pub view Shell(name: Str, children: view(), ...div) {
   var shows_help = false
 
@@ -13,10 +17,12 @@ pub view Shell(name: Str, children: view(), ...div) {
     <title>"{name} · The Shrinking Ice Blocks"</title>
     <Paints/>
     <header>
-      <a class="name" href="/"><img src="/icon.svg" alt=""/>"The Shrinking Ice Blocks"</a>
+      <a class="name" href="/" on.click={@fresh_picks += 1}>
+        <img src="/icon.svg" alt=""/>"The Shrinking Ice Blocks"
+      </a>
       <nav>
         <a href="/cellars"><Icon name={icons.layout_grid}/>"Cellars"</a>
-        <a href="/daily"><Icon name={icons.calendar}/>"Daily"</a>
+        <a href="/daily" on.click={@fresh_picks += 1}><Icon name={icons.calendar}/>"Daily"</a>
         <a href="/random"><Icon name={icons.dices}/>"Random"</a>
         <a href="/workshop"><Icon name={icons.hammer}/>"Workshop"</a>
       </nav>
