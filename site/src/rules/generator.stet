@@ -50,14 +50,14 @@ fn draft(blocks: Int, edit rng: Rng) -> Proposal? {
 // A room with a porter and ice, but no bays yet. A small block, which is there to be spent, starts
 // in the same row as a large one, and that row is clear.
 fn furnish(blocks: Int, edit rng: Rng) -> Plan {
-  (width, height) = (rng.between(7, 8), rng.between(4, 5))
-  var runway: List<Mark> = [:block(rng.between(2, 3)), :block(rng.between(4, 7))]
+  (width, height) = (between(7, 8, edit rng), between(4, 5, edit rng))
+  var runway: List<Mark> = [:block(between(2, 3, edit rng)), :block(between(4, 7, edit rng))]
   runway.grow_by(width - 4, :stone)
   rng.shuffle(edit runway)
 
   var marks: List<Mark> = [:porter]
-  for _ in 2..blocks { marks.push(:block(rng.between(3, 6))) }
-  marks.grow_by(rng.between(1, 2), :shelf)
+  for _ in 2..blocks { marks.push(:block(between(3, 6, edit rng))) }
+  marks.grow_by(between(1, 2, edit rng), :shelf)
   marks.grow_by(width * height / 5, :wall)
   marks.grow_by(width * (height - 1) - marks.size, :stone)
   rng.shuffle(edit marks)
@@ -66,8 +66,12 @@ fn furnish(blocks: Int, edit rng: Rng) -> Plan {
   runway.insert(0, :stone)
   runway.push(:stone)
   rows.insert(rng.below(height), runway)
-  Plan { rows, drying_time: rng.between(7, 9) }
+  Plan { rows, drying_time: between(7, 9, edit rng) }
 }
+
+// Stet promises that `below` and `shuffle` give the same numbers in every release, but not that
+// `Rng.between` does.
+fn between(low: Int, high: Int, edit rng: Rng) -> Int { low + rng.below(high - low + 1) }
 
 // The position, within some number of pushes, in which the ice has gained the most by skating.
 fn explore(start: Cellar, pushes: Int, edit rng: Rng) -> Cellar? {
