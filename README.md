@@ -41,6 +41,7 @@ These are **only tested**:
 
 - Reading a plan, and the geometry. rules/model.tests is a second, plain version of the game that shares no code with the first, and the two are played side by side in 500 random cellars.
 - The solver doesn't give up on a small cellar. In 3,000 of them, with up to four blocks, several bays and any drying time, it agrees with the model's search of every position.
+- Nor does it give up in a numbered cellar, wherever the player has got to. A test counts all the positions that it could meet.
 - In small cellars, a hint is on a shortest way and ends at the next push, and the way back is no longer than it has to be. Where the solver gives up, it may be longer. In a linked cellar, hints follow the link's solution for as long as the player does.
 - A walking route is a shortest one, and pushes nothing.
 - Each numbered cellar's par is the fewest moves possible, which a test has the solver confirm. A linked cellar's par is the length of the link's solution, so that one may be beaten.

@@ -1,5 +1,9 @@
+import ./cellar { Cellar }
+import ./fingerprint { fingerprint }
+import ./grid { Direction }
 import ./helpers { played }
-import ./solver { solve }
+import ./solver { search_limit, solve }
+import ./supply { lacks_ice }
 
 test "each cellar is issued, and its par can't be beaten" {
   set_time_limit(2m)
@@ -27,4 +31,26 @@ test "The sacrifice can't be solved without its spare block" {
   level = levels[4]
   without_spare = played(level.plan.replace("2", "."), drying_time: level.drying_time)
   expect solve(without_spare, 40_000) == :impossible
+}
+
+// How many positions a search could meet, wherever in the cellar it began.
+fn open_positions(start: Cellar) -> Int {
+  var seen = Set.of([fingerprint(start)]), waiting: List<Cellar> = [start]
+  while waiting.pop() is some(cellar) {
+    for direction in Direction.all {
+      next = cellar.moved(direction) else continue
+      if not next.is_solved() and not lacks_ice(next) and seen.add(fingerprint(next)) {
+        waiting.push(next)
+      }
+    }
+  }
+
+  seen.size
+}
+
+// The solver's claims would all hold if it always gave up.
+test "no numbered cellar has so many positions that a hint could give up" {
+  set_time_limit(2m)
+  start = levels[each(0..levels.size)].puzzle().start
+  expect open_positions(start) <= search_limit(start)
 }
