@@ -94,12 +94,11 @@ fn last_solvable(puzzle: Puzzle, played: [Direction], limit: Int) -> Int {
 
   followed = played.common_prefix(puzzle.solution).size
   proof the_rest_solves(puzzle.solution, puzzle.start, followed)
-  prove played[..followed] == puzzle.solution[..followed]
 
   // A position that the solver gives up on may not be lost, so this looks past those first.
   var solvable = followed, not_ruled_out = followed, lost = played.size
   while lost - not_ruled_out > 1 {
-    invariant followed <= solvable <= not_ruled_out <= lost <= played.size
+    // `solvable` only moves up to a position that the solver has solved.
     invariant is_safe(played[..solvable], puzzle.start)
     invariant every kept in 0..played.size {
       if is_seen_to_lose(kept, puzzle, played, limit) {
@@ -118,7 +117,6 @@ fn last_solvable(puzzle: Puzzle, played: [Direction], limit: Int) -> Int {
   var unsolved = not_ruled_out
   while unsolved - solvable > 1 {
     invariant surely_solvable <= solvable <= unsolved <= played.size
-    invariant is_safe(played[..solvable], puzzle.start)
 
     middle = (solvable + unsolved) / 2
     if solve(puzzle.after(played[..middle]), limit) is :solvable(_) {

@@ -19,7 +19,9 @@ fn read_draft(text: Str) -> Draft? {
 }
 
 var history = undo.History<Plan>.new()
-live saved = storage.slot("draft", Draft {}, from_text: read_draft, on.outside_change: @history.clear())
+
+live saved =
+  storage.slot("draft", Draft {}, from_text: read_draft, on.outside_change: @history.clear())
 
 pub live plan = @saved.value.parsed() else panic("the workshop saved a plan that it can't read")
 pub live can_undo = @history.can_undo()
