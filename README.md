@@ -18,6 +18,14 @@ The page is HTML and SVG, written in Stet. Stet's pages are experimental, and th
 
 Serve site/dist at the top of a site, with index.html for any path that isn't a file.
 
+## Open questions
+
+- **Should Clear, or making the room smaller, ask first?** Undo takes either back, but not after a reload. There's only one draft, and a link can't be opened in the workshop.
+- **Should an author be able to issue a cellar by solving it?** Now only the solver can, and it may give up on an open 10 by 10 room with a single block.
+- **Should a link's par be checked?** It's the length of the link's solution, which in a link written by hand may wander, or go on after the last delivery.
+- **Should results be filed under the plan?** They and the unfinished moves are filed under a date, a number or a name, so the generator can never change. Yesterday's daily can't be reopened.
+- **Should saves outlast a browser that's killed?** It can lose the last minute of them. Stet has a safer place to keep them, to which what's already saved would have to be moved.
+
 ## The rules
 
 These are **proved**, for every cellar and every move:
@@ -30,7 +38,7 @@ These are **proved**, for every cellar and every move:
 6. No block larger than 2 is ever under a shelf, and nor is the porter. Nothing is in a wall, or shares a square.
 7. Two cellars that look alike still do after the same move, however they came about.
 8. **Every cellar is issued with a replayed solution.** The replay runs each time one is opened, whether it's numbered, generated or from a link. A `Puzzle`, the only thing that can be played, is made exactly when the cellar starts unsolved, no move of the solution is refused, and every bay ends up filled.
-9. An attempt's cellar is always where its counted moves lead from the puzzle's start. Its forecast has just the places where the next push could leave a block.
+9. An attempt's cellar is always where its counted moves lead from the puzzle's start. One that's resumed has all of its saved moves, unless one is refused or they finish the cellar, and then it has none. Its forecast has just the places where the next push could leave a block.
 10. A solution that the solver finds works, and no shorter one does. If the solver, a hint or the workshop finds that a cellar can't be finished, or that too much ice has melted, it can't be.
 11. Following a hint leaves the cellar solvable. So does going back as many moves as it says. That keeps every move that followed the issued solution, and if the solver can tell which move lost the cellar, every move before that one.
 12. Recording a win keeps the better of it and the earlier result, and changes no other cellar's. Moves earn the stars that are given above.
@@ -42,7 +50,7 @@ These are **only tested**:
 - Reading a plan, and the geometry. rules/model.tests is a second, plain version of the game that shares no code with the first, and the two are played side by side in 500 random cellars.
 - The solver doesn't give up on a small cellar. In 3,000 of them, with up to four blocks, several bays and any drying time, it agrees with the model's search of every position.
 - Nor does it give up in a numbered cellar, wherever the player has got to. A test counts all the positions that it could meet.
-- In small cellars, a hint is on a shortest way and ends at the next push, and the way back is no longer than it has to be. Where the solver gives up, it may be longer. In a linked cellar, hints follow the link's solution for as long as the player does.
+- In small cellars, a hint is on a shortest way and ends at the next push, and the way back is no longer than it has to be. Where the solver gives up, it may be longer, and if it's more than the 1,000 moves that Undo remembers, it leads to the start. In a linked cellar, hints follow the link's solution for as long as the player does.
 - A walking route is a shortest one, and pushes nothing.
 - Each numbered cellar's par is the fewest moves possible, which a test has the solver confirm. A linked cellar's par is the length of the link's solution, so that one may be beaten.
 - The generator finds a cellar for each seed that was tried, with a solution that skates and spends a spare block.
@@ -68,6 +76,6 @@ The choice of sound for a move is tested, but how it sounds isn't.
 | picture/ | The SVG drawings |
 | play/ | The screen on which a cellar is played |
 | workshop/ | The editor |
-| The rest | The other screens, the frame round them, saved results and sound |
+| The rest | The other screens, the frame round them, saved progress, the workers and sound |
 
 Of Stet's parts it uses the look, icons, dialog, shortcuts, tooltips and extra/undo. It leaves out toasts, because each message is about the position on the board and should stay until that changes. It has no table, tabs, menu or list to reorder.
