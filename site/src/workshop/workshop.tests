@@ -79,6 +79,58 @@ test "one Undo too many can be taken back" {
   expect drawn(tab, "shelf") == ["0,0 ≤2"]
 }
 
+// The label of each square that isn't bare stone.
+fn marks(tab: BrowserTab) -> List<Text> {
+  var found = List<Text>()
+  for row in 1..=10 {
+    for column in 1..=10 {
+      square = css("[aria-label^='Column {column}, row {row}:']:not([aria-label$=Stone])")
+      if tab.count(square) > 0 { found.push(tab.name_of(square)) }
+    }
+  }
+
+  found
+}
+
+const sample: List<Text> = [
+  "Column 5, row 1: Wall", "Column 2, row 2: Ice 4", "Column 5, row 2: Ice 2",
+  "Column 6, row 2: Porter", "Column 7, row 2: Bay 2", "Column 5, row 3: Wall",
+]
+
+test "Clear can be undone after a reload, and redone after another" {
+  tab = open_tab("/workshop")
+  tab.click("Clear")
+  tab.reload()
+  tab.click("Undo")
+  expect marks(tab) == sample
+  tab.reload()
+  tab.click("Redo")
+  expect marks(tab) == []
+}
+
+test "what a resize cut off can be brought back after a reload" {
+  tab = open_tab("/workshop")
+  put(tab, "Ice 9", 7, 4)
+  tab.type("Width", "3")
+  tab.reload()
+  tab.click("Undo")
+  expect tab.value("Width") == "7" and marks(tab) == sample + ["Column 7, row 4: Ice 9"]
+  tab.click("Undo")
+  expect marks(tab) == sample and tab.is_disabled("Undo")
+}
+
+test "a hundred changes can be undone and redone after a reload" {
+  set_time_limit(2m)
+  tab = open_tab("/workshop")
+  for i in 0..100 { put(tab, "Ice {i / 28 + 5}", i % 7 + 1, i / 7 % 4 + 1) }
+  last = marks(tab)
+  tab.reload()
+  for _ in 0..100 { tab.click("Undo") }
+  expect marks(tab) == sample and tab.is_disabled("Undo")
+  for _ in 0..100 { tab.click("Redo") }
+  expect marks(tab) == last and last.size == 28 and tab.is_disabled("Redo")
+}
+
 type Edit = paint(column: u8, row: u8) | narrow | widen | dry_sooner | clear | undo | redo
 type Edits = List<Edit> where it.size <= 12
 
