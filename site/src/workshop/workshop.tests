@@ -132,7 +132,25 @@ test "a hundred changes can be undone and redone after a reload" {
 }
 
 type Edit = paint(column: u8, row: u8) | narrow | widen | dry_sooner | clear | undo | redo
-type Edits = List<Edit> where it.size <= 12
+type Break = stay | reload | leave | reopen
+
+// Each edit comes with what happens before the presses that take it back and make it again.
+type Edits = List<(Edit, Break)> where it.size <= 12
+
+fn take_a_break(edit tab: BrowserTab, kind: Break) {
+  match kind {
+    :stay => {}
+    :reload => tab.reload()
+    :leave => {
+      tab.click("Cellars")
+      tab.click("Workshop")
+    }
+    :reopen => {
+      tab.close()
+      tab = open_tab("/workshop")
+    }
+  }
+}
 
 fn picture(tab: BrowserTab) -> List<Text> {
   [tab.value("Width"), tab.value("Trails last")]
@@ -140,11 +158,13 @@ fn picture(tab: BrowserTab) -> List<Text> {
     + [tab.stored(:local, "draft") else ""]
 }
 
-test "whatever is done to a drawing, one more press brings it back" (edits: Edits) {
+test "whatever is done to a drawing, one more press brings it back, even after a break" (
+  edits: Edits,
+) {
   set_time_limit(2m)
-  tab = open_tab("/workshop")
+  var tab = open_tab("/workshop")
   put(tab, "Ice 9", 7, 4)
-  for change in edits {
+  for (change, kind) in edits {
     before = picture(tab)
     match change {
       :paint(column, row) => put(tab, "Ice 9", column % 3 + 1, row % 4 + 1)
@@ -159,8 +179,10 @@ test "whatever is done to a drawing, one more press brings it back" (edits: Edit
     after = picture(tab)
     if after == before { continue }
     (back, forth) = if change is :undo { ("Redo", "Undo") } else { ("Undo", "Redo") }
+    take_a_break(edit tab, kind)
     tab.click(back)
     expect picture(tab) == before
+    take_a_break(edit tab, kind)
     tab.click(forth)
     expect picture(tab) == after
   }
