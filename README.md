@@ -5,7 +5,7 @@ A crate puzzle in a warm cellar. Every push melts a layer off a block and leaves
 - **Play** with the arrow keys or WASD, by swiping, or by tapping a square. Z undoes, Y redoes and R restarts. A dashed outline shows where a push would end.
 - **Cellars** has twenty, of which the first eight teach the game. **Daily** and **Random** make new ones.
 - **Hint** (H) shows the way to the next push, or takes you back to before the cellar was lost. **Solution** plays the whole thing.
-- **Workshop** lets you draw a cellar, and gives you a link to it once the solver has solved it. Its Undo and Redo last until a reload, or until another tab changes the draft.
+- **Workshop** lets you draw a cellar, and gives you a link to it once the solver has solved it. Its Undo and Redo reach 1,000 changes, and outlast a reload or a closed tab. An open workshop drops them when another tab changes the draft. If the browser is short of room, the draft comes first, and only the nearest changes are kept, or none.
 
 Par earns three stars, and up to half as many moves again earns two. Your best results, your draft and the moves in each half-played cellar stay in your browser, if it has room. A cellar that's played in two tabs keeps the moves of the one that moved last.
 
@@ -20,7 +20,6 @@ Serve site/dist at the top of a site, with index.html for any path that isn't a 
 
 ## Open questions
 
-- **Should Clear, or making the room smaller, ask first?** Undo takes either back, but not after a reload. There's only one draft, and a link can't be opened in the workshop.
 - **Should an author be able to issue a cellar by solving it?** Now only the solver can, and it may give up on an open 10 by 10 room with a single block.
 - **Should a link's par be checked?** It's the length of the link's solution, which in a link written by hand may wander, or go on after the last delivery.
 - **Should results be filed under the plan?** They and the unfinished moves are filed under a date, a number or a name, so the generator can never change. Yesterday's daily can't be reopened.
@@ -56,6 +55,7 @@ These are **only tested**:
 - The generator finds a cellar for each seed that was tried, with a solution that skates and spends a spare block.
 - A date, a number or a name goes on giving the same cellar, which matters because best results are filed under it. rules/pinned/ has all twenty numbered cellars and a sample of 60 generated ones, so a change that touches only other seeds would get past it.
 - If no worker can be started, as when the connection has gone, hints and the workshop still work, and Daily and Random offer to try again.
+- Whatever is done in the workshop, one more press takes it back, even after a reload.
 - Undo, redo and restart, keeping results and moves in the browser, and what the page draws and says.
 
 The choice of sound for a move is tested, but how it sounds isn't.

@@ -6,11 +6,12 @@ import ../rules/drafting
 import ../rules/grid { Square }
 import ../rules/plan { Mark, Plan }
 import ../rules/water { DryingTime }
+import ./saved_history
 
-data Draft { plan: Text = "....#.. .4..2@b ....#.. .......", drying_time: DryingTime = 9 }
-Draft is Json
+pub data Draft { plan: Text = "....#.. .4..2@b ....#.. .......", drying_time: DryingTime = 9 }
+pub Draft is Json
 
-fn Draft.parsed(self) -> Plan? { Plan.parse(@plan, @drying_time) }
+pub fn Draft.parsed(self) -> Plan? { Plan.parse(@plan, @drying_time) }
 
 // The slot keeps a copy of any text that this refuses, before it saves over it.
 fn read_draft(text: Str) -> Draft? {
@@ -18,7 +19,7 @@ fn read_draft(text: Str) -> Draft? {
   if draft.parsed() is none { none } else { draft }
 }
 
-var history = undo.History<Plan>.new()
+var history = undo.History<Draft>.new()
 
 live saved =
   storage.slot("draft", Draft {}, from_text: read_draft, on.outside_change: @history.clear())
@@ -43,20 +44,33 @@ pub fn make(change: Change) {
   }
 
   if next == @plan { return }
-  @history.record(@plan)
-  save(next)
+  @history.record(@saved.value)
+  save(Draft { plan: next.text(), drying_time: next.drying_time })
 }
 
 pub fn take_back() {
-  var earlier = copy @plan
+  var earlier = copy @saved.value
   if @history.undo(edit earlier) { save(earlier) }
 }
 
 pub fn redo() {
-  var later = copy @plan
+  var later = copy @saved.value
   if @history.redo(edit later) { save(later) }
 }
 
-fn save(latest: Plan) {
-  @saved.set(Draft { plan: latest.text(), drying_time: latest.drying_time })
+// If this tab has a history already, it may reach farther than the browser had room for.
+pub fn resume_history() {
+  if @can_undo or @can_redo { return }
+  if saved_history.load(@saved.value) is some(history) { @history = history }
+}
+
+// If the browser is short of room, the draft comes before its history.
+fn save(latest: Draft) {
+  @saved.set(latest)
+  if @saved.has_failed {
+    saved_history.give_up_room()
+    @saved.set(latest)
+  }
+
+  if not @saved.has_failed { saved_history.save(@history, latest) }
 }

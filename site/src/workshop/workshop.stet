@@ -15,6 +15,8 @@ view Workshop() at "/workshop" {
   live plan = drawing_board.plan
   live room = @plan.room()
 
+  task resume { drawing_board.resume_history() }
+
   <Shell name="The workshop">
     <main class="bench">
       <Heading above="The workshop" name="Build a cellar for a friend"/>

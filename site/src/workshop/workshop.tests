@@ -131,6 +131,86 @@ test "a hundred changes can be undone and redone after a reload" {
   expect marks(tab) == last and last.size == 28 and tab.is_disabled("Redo")
 }
 
+test "a draft from before Undo was saved opens as it was, with nothing to undo" {
+  tab = open_tab("/workshop")
+
+  // An older page may also have changed a draft that did have a history.
+  if each(false, true) { tab.click("Clear") }
+  tab.store(:local, "draft", `{"plan":"@2a ... ...","drying_time":3}`)
+  tab.reload()
+  expect marks(tab)
+    == ["Column 1, row 1: Porter", "Column 2, row 1: Ice 2", "Column 3, row 1: Bay 1"]
+  expect tab.value("Trails last") == "3" and tab.is_disabled("Undo") and tab.is_disabled("Redo")
+}
+
+test "a history that can't be read leaves the draft as it was, with nothing to undo" {
+  (part, damage) = each(("\{", ""), (".4..2@b", ".4..2@?"))
+  tab = open_tab("/workshop")
+  tab.click("Clear")
+  history = tab.stored(:local, "workshop history") else panic("no history was saved")
+  tab.store(:local, "workshop history", history.replace(part, damage))
+  tab.reload()
+  expect marks(tab) == [] and tab.is_disabled("Undo")
+}
+
+test "a tab that opens the workshop later can undo what was done in one that has closed" {
+  (waiting, closing) = (open_tab(each("/cellars", "/workshop")), open_tab("/workshop"))
+  waiting.click("Cellars")
+  closing.click("Clear")
+  closing.close()
+  waiting.click("Workshop")
+  waiting.click("Undo")
+  expect marks(waiting) == sample
+}
+
+// Fills the browser's storage, apart from this many characters. It can't see Stet's own keys.
+fn leave_room(tab: BrowserTab, room: Int) {
+  tab.store(:local, "filler", "")
+  used = tab.stored_keys(:local).sum(key => key.size + (tab.stored(:local, key) else "").size)
+  tab.store(:local, "filler", "x".repeat(5 * 1024 * 1024 - used - room))
+}
+
+const unsaved_notice = "Your changes couldn't be saved on this device."
+
+test "a draft is saved even if there's no room for its history" {
+  tab = open_tab("/workshop")
+  leave_room(tab, 70)
+  tab.click("Clear")
+  expect not tab.is_visible(unsaved_notice)
+
+  // Undo still works until the page is left.
+  tab.click("Cellars")
+  tab.click("Workshop")
+  expect tab.is_enabled("Undo")
+  tab.reload()
+  expect marks(tab) == [] and tab.is_disabled("Undo")
+}
+
+test "a draft that grows takes the room that it needs from the oldest of its history" {
+  tab = open_tab("/workshop")
+  for column in 1..=7 { put(tab, "Shelf", column, 4) }
+
+  // Stet's own note about the slot takes over 100 of these, and six more rows need 48.
+  leave_room(tab, 128)
+  tab.type("Height", "10")
+  expect not tab.is_visible(unsaved_notice)
+  tab.reload()
+  expect tab.value("Height") == "10"
+  for _ in 0..4 { tab.click("Undo") }
+  expect marks(tab).size == sample.size + 4 and tab.is_disabled("Undo")
+}
+
+test "if nothing can be saved, the page says so, and the saved draft keeps its history" {
+  tab = open_tab("/workshop")
+  tab.click("Clear")
+  tab.set_storage_full(true)
+  put(tab, "Shelf", 1, 1)
+  expect tab.is_visible(unsaved_notice)
+  tab.reload()
+  tab.click("Undo")
+  expect marks(tab) == sample
+}
+
 type Edit = paint(column: u8, row: u8) | narrow | widen | dry_sooner | clear | undo | redo
 type Break = stay | reload | leave | reopen
 
