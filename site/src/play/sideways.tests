@@ -1,13 +1,14 @@
 // Playing on a phone that's held sideways.
 import test_tabs { BoundingBox, BrowserTab, becomes_true, css, open_tab }
 import ../reading { play, status }
+import ../rules/campaign { levels }
 
 with test_tabs
 
 const phones: List<(Int, Int)> = [(800, 360), (844, 390), (667, 375)]
 
 const essentials: List<Text> = [
-  css("#board"), css(".message"), css("#moves"), css("#par"), "Undo", "Restart", "Hint",
+  css("#board"), css(".message p"), css("#moves"), css("#par"), "Undo", "Restart", "Hint",
 ]
 
 fn is_inside(inner: BoundingBox, outer: BoundingBox) -> Bool {
@@ -17,8 +18,9 @@ fn is_inside(inner: BoundingBox, outer: BoundingBox) -> Bool {
     and inner.y + inner.height <= outer.y + outer.height
 }
 
-// On each phone, all of the targets are in the window, and none covers another.
-fn expect_to_fit(tab: BrowserTab, targets: [Text]) {
+// On each phone, all of the targets are in the window, none covers another, and the squares are at
+// least `least_square` pixels wide.
+fn expect_to_fit(tab: BrowserTab, targets: [Text], least_square: F64 = 0.0) {
   for (width, height) in phones {
     tab.resize(width, height)
     window = BoundingBox { x: 0.0, y: 0.0, width: F64(width), height: F64(height) }
@@ -27,6 +29,13 @@ fn expect_to_fit(tab: BrowserTab, targets: [Text]) {
       expect (targets[i], is_inside(box, window)) == (targets[i], true)
       expect (targets[i], boxes[..i].find_where(other => other.overlaps(box))) == (targets[i], none)
     }
+
+    // A stage cuts off whatever sticks out of it.
+    picture = if tab.is_visible(css("#replay")) { "#replay" } else { "#board" }
+    stage = tab.bounding_box(css(".stage:has({picture})"))
+    squares = tab.bounding_boxes(css("{picture} .stone"))
+    expect squares.all(square => is_inside(square, stage) and square.width >= least_square)
+    expect not tab.overflows_horizontally(css("html"))
   }
 }
 
@@ -52,4 +61,78 @@ test "so does the reason that a move was refused" {
   play(tab, "R")
   expect status(tab) == "There's no way through there."
   expect_to_fit(tab, essentials)
+}
+
+fn expect_to_fit_throughout(tab: BrowserTab, solution: Str, least_square: F64) {
+  // Otherwise the panel would be measured as it drops in.
+  tab.set_reduced_motion(true)
+  expect_to_fit(tab, essentials, least_square: least_square)
+  ask_for_hint(tab)
+  expect_to_fit(tab, essentials, least_square: least_square)
+  expect_whole_status(tab)
+
+  tab.click("Solution")
+  controls: List<Text> = ["Close", "Previous move", "Next move", "Move", css(".position")]
+  expect_to_fit(
+    tab,
+    [css("#replay"), css(".controls .primary")] + controls,
+    least_square: least_square,
+  )
+  expect_to_fit(tab, [css("dialog")])
+  tab.click("Close")
+
+  play(tab, solution)
+  expect_to_fit(tab, essentials + [css(".victory")], least_square: least_square)
+  expect not tab.overflows_horizontally(css(".victory"))
+}
+
+fn expect_whole_status(tab: BrowserTab) {
+  for (width, height) in phones {
+    tab.resize(width, height)
+    expect is_inside(tab.bounding_box(css(".message p")), tab.bounding_box(css(".message")))
+  }
+}
+
+test "every numbered cellar fits from its start to its win, with squares of 32 pixels" {
+  set_time_limit(2m)
+  index = each(0..levels.size)
+  expect_to_fit_throughout(open_tab("/cellars/{index + 1}"), levels[index].solution, 32.0)
+}
+
+test "so does a linked cellar that's widest, tallest, has many bays or has a long way to go" {
+  set_time_limit(2m)
+  (wall, aisle) = ("#".repeat(9), ".".repeat(10))
+  bends: List<Text> = ["{wall}.", aisle, ".{wall}"]
+  there_and_back = "{"R".repeat(9)}DD{"L".repeat(9)}DD"
+  cellars: List<(List<Text>, Text)> = [
+    (["@2a......."], "R"),
+    (["@", "2", "a"] + List.filled(7, "."), "D"),
+    (["@2a......."] + List.filled(9, ".2a......."), "R" + "LDR".repeat(9)),
+    (
+      ["@........."] + bends + [aisle] + bends + ["........2a", "{wall}#"],
+      there_and_back.repeat(2) + "R".repeat(8),
+    ),
+  ]
+
+  (rows, solution) = cellars[each(0..cellars.size)]
+  expect_to_fit_throughout(open_tab(link(rows, solution)), solution, 0.0)
+}
+
+test "a hint that's too long to show doesn't push the controls away" {
+  tab = open_tab(link([".@2a"], "LR".repeat(200) + "R"))
+  ask_for_hint(tab)
+  expect_to_fit(tab, [css("#board"), css(".message"), css("#moves"), "Undo", "Restart", "Hint"])
+}
+
+test "the way back from a lost cellar fits, and so does every other control" {
+  tab = open_tab("/")
+  play(tab, "RDRULR")
+  ask_for_hint(tab)
+  others: List<Text> = [
+    "Go back", "Redo", "Solution", "Move up", "Move down", "Move left", "Move right", "Cellars",
+    "Daily", "Random", "Workshop", "Turn sound off", "How to play", css("h1"), css(".docket li"),
+  ]
+
+  expect_to_fit(tab, essentials + others)
+  expect_whole_status(tab)
 }
