@@ -12,11 +12,19 @@ hgroup { display: block; margin: 1rem 0 0.7rem }
 hgroup p { margin: 0; color: var(--amber); font-size: 0.78rem; font-weight: 600; letter-spacing: 0.1em; text-transform: uppercase }
 h1 { margin: 0; font-size: 2rem; line-height: 1.15 }
 
-@media (max-width: 52rem) {
+@media (max-width: 52rem), (35rem <= width <= 60rem) and (height <= 30rem) {
   .frame { padding: 0 0.7rem 1rem }
   .name { min-height: 2.8rem; font-size: 1.05rem }
   nav { order: 1; justify-content: space-between; width: 100% }
   nav a { padding-inline: 0.2rem; font-size: 0.85rem }
   hgroup { margin: 0.6rem 0 0.5rem }
   h1 { font-size: 1.45rem }
+}
+
+/* A phone that's held sideways has height for only one row. */
+@media (35rem <= width <= 60rem) and (height <= 30rem) {
+  .frame { padding-bottom: 0.35rem }
+  header { flex-wrap: nowrap; min-height: 2.55rem; margin-bottom: 0.35rem }
+  .name { min-height: 0; font-size: 0.95rem; line-height: 1 }
+  nav { order: 0; width: auto }
 }

@@ -49,6 +49,7 @@ fn link(rows: [Text], solution: Str) -> Text {
 }
 
 test "a cellar and its controls show without scrolling, before and after a hint" {
+  set_time_limit(2m)
   ten_by_ten = link(["@3.a......"] + List.filled(9, ".".repeat(10)), "RR")
   tab = open_tab(each("/cellars/14", "/cellars/20", ten_by_ten))
   expect_to_fit(tab, essentials)

@@ -1,5 +1,5 @@
-// Keeps the workshop's Undo and Redo in the browser. They have a key of their own, so that the draft
-// can be saved and read without them.
+// Keeps the workshop's Undo and Redo in the browser. They have a key of their own, so that the
+// draft can be saved and read without them.
 import json { Json }
 import extra/undo
 import ./drawing_board { Draft }
