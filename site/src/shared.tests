@@ -1,4 +1,4 @@
-import test_tabs { open_tab }
+import test_tabs { css, open_tab, wait }
 import ./reading { play, text_of }
 
 with test_tabs
@@ -8,6 +8,29 @@ test "a linked cellar is played against the solution that came with it" {
   expect text_of(tab, "#par") == "4" and tab.is_visible("Trails last 4 moves")
   play(tab, "RR")
   expect tab.is_visible("You beat par by 2.") and text_of(tab, "#best") == "2"
+}
+
+test "par ends at the move that fills the last bay, and counts any wandering before it" {
+  (query, par) = each(
+    ("plan=@3.a&drying=4&solution=RRLL", "2"),
+    ("plan=@2a%20.2a&drying=4&solution=RLDRLU", "4"),
+    ("plan=@3.a&drying=4&solution=RLRR", "4"),
+  )
+
+  expect text_of(open_tab("/shared?{query}"), "#par") == par
+}
+
+test "the replay and the stars leave out a link's moves after the win" {
+  tab = open_tab("/shared?plan=@3.a&drying=4&solution=RRLL")
+  tab.click("Solution")
+  wait(10s)
+  expect text_of(tab, ".position") == "2 of 2"
+  tab.click("Close")
+  play(tab, "RR")
+  expect tab.is_visible("Right on par.")
+  tab.click("Restart")
+  play(tab, "RLRR")
+  expect tab.count(css(".victory .earned")) == 1
 }
 
 test "a linked cellar's result is filed under its plan and drying time, whatever the solution" {
@@ -28,6 +51,7 @@ test "a link is refused unless its solution replays" {
   query = each(
     "",
     "plan=@3.a&drying=4&solution=R",
+    "plan=@3.a&drying=4&solution=RRR",
     "plan=@4.a&drying=4&solution=RR",
     "plan=@3.a&drying=0&solution=RR",
     "plan=@3.a&drying=4&solution=RRX",
