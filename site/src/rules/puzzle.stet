@@ -7,6 +7,9 @@ import ./plan { Plan }
 pub type Puzzle { pub readonly start: Cellar, pub readonly solution: List<Direction> }
   claim solves(@solution, @start) and not @start.is_solved()
 
+  // The solution makes no move after the last bay is filled.
+  claim every made in 0..@solution.size { not solves(@solution[..made], @start) }
+
 // Where some moves lead: each is made in turn, and none may be refused.
 pub spec fn reached(start: Cellar, moves: [Direction]) -> Cellar? {
   last = moves.last() else return start
