@@ -7,7 +7,9 @@ A crate puzzle in a warm cellar. Every push melts a layer off a block and leaves
 - **Hint** (H) shows the way to the next push, or takes you back to before the cellar was lost. **Solution** plays the whole thing.
 - **Workshop** lets you draw a cellar, and gives you a link to it once the solver has solved it. Its Undo and Redo reach 1,000 changes, and outlast a reload or a closed tab. An open workshop drops them when another tab changes the draft. If the browser is short of room, the draft comes first, and only the nearest changes are kept, or none.
 
-Par earns three stars, and up to half as many moves again earns two. Your best results, your draft and the moves in each half-played cellar stay in your browser, if it has room. A cellar that's played in two tabs keeps the moves of the one that moved last.
+Par earns three stars, and up to half as many moves again earns two. A linked cellar's par is the length of the link's solution, up to the move that fills the last bay. In a link written by hand, that solution may wander before the win, and it still sets par, which can then be beaten.
+
+Your best results, your draft and the moves in each half-played cellar stay in your browser, if it has room. A cellar that's played in two tabs keeps the moves of the one that moved last.
 
 On a phone held sideways, the controls stand beside the cellar, and playing needs no scrolling. There, an order of more than three bays scrolls in its own box, as does a hint of more than some 70 steps. The workshop still scrolls.
 
@@ -23,7 +25,6 @@ Serve site/dist at the top of a site, with index.html for any path that isn't a 
 ## Open questions
 
 - **Should an author be able to issue a cellar by solving it?** Now only the solver can, and it may give up on an open 10 by 10 room with a single block.
-- **Should a link's par be checked?** It's the length of the link's solution, which in a link written by hand may wander, or go on after the last delivery.
 - **Should results be filed under the plan?** They and the unfinished moves are filed under a date, a number or a name, so the generator can never change. Yesterday's daily can't be reopened.
 - **Should saves outlast a browser that's killed?** It can lose the last minute of them. Stet has a safer place to keep them, to which what's already saved would have to be moved.
 
@@ -38,7 +39,7 @@ These are **proved**, for every cellar and every move:
 5. A bay holds only a block of its marked size, and that block never moves again. A cellar is solved exactly when every bay has one.
 6. No block larger than 2 is ever under a shelf, and nor is the porter. Nothing is in a wall, or shares a square.
 7. Two cellars that look alike still do after the same move, however they came about.
-8. **Every cellar is issued with a replayed solution.** The replay runs each time one is opened, whether it's numbered, generated or from a link. A `Puzzle`, the only thing that can be played, is made exactly when the cellar starts unsolved, no move of the solution is refused, and every bay ends up filled.
+8. **Every cellar is issued with a replayed solution.** The replay runs each time one is opened, whether it's numbered, generated or from a link. A `Puzzle`, the only thing that can be played, is made exactly when the cellar starts unsolved, no move of the solution is refused, and every bay ends up filled. It keeps that solution as far as the move that fills the last bay, and no farther.
 9. An attempt's cellar is always where its counted moves lead from the puzzle's start. One that's resumed has all of its saved moves, unless one is refused or they finish the cellar, and then it has none. Its forecast has just the places where the next push could leave a block.
 10. A solution that the solver finds works, and no shorter one does. If the solver, a hint or the workshop finds that a cellar can't be finished, or that too much ice has melted, it can't be.
 11. Following a hint leaves the cellar solvable. So does going back as many moves as it says. That keeps every move that followed the issued solution, and if the solver can tell which move lost the cellar, every move before that one.
@@ -53,7 +54,7 @@ These are **only tested**:
 - Nor does it give up in a numbered cellar, wherever the player has got to. A test counts all the positions that it could meet.
 - In small cellars, a hint is on a shortest way and ends at the next push, and the way back is no longer than it has to be. Where the solver gives up, it may be longer, and if it's more than the 1,000 moves that Undo remembers, it leads to the start. In a linked cellar, hints follow the link's solution for as long as the player does.
 - A walking route is a shortest one, and pushes nothing.
-- Each numbered cellar's par is the fewest moves possible, which a test has the solver confirm. A linked cellar's par is the length of the link's solution, so that one may be beaten.
+- Each numbered cellar's par is the fewest moves possible, which a test has the solver confirm.
 - The generator finds a cellar for each seed that was tried, with a solution that skates and spends a spare block.
 - A date, a number or a name goes on giving the same cellar, which matters because best results are filed under it. rules/pinned/ has all twenty numbered cellars and a sample of 60 generated ones, so a change that touches only other seeds would get past it.
 - If no worker can be started, as when the connection has gone, hints and the workshop still work, and Daily and Random offer to try again.

@@ -56,16 +56,34 @@ pub fn replay(start: Cellar, moves: [Direction]) -> Cellar? {
 }
 
 // Whoever proposed the solution, it's replayed here by the rules that the player's moves follow.
-pub fn issue(take start: Cellar, take solution: List<Direction>) -> Puzzle? {
+// All of it has to replay, though the puzzle keeps it only as far as the win.
+pub fn issue(take start: Cellar, solution: [Direction]) -> Puzzle? {
   claim (result is not none) == (solves(solution, start) and not start.is_solved())
   claim if result is some(puzzle) {
-    identical(puzzle.start, start) and puzzle.solution == solution
+    identical(puzzle.start, start) and solution.starts_with(puzzle.solution)
   }
 
   if start.is_solved() { return none }
   end = try replay(start, solution)
   if not end.is_solved() { return none }
-  Puzzle { start, solution }
+  Puzzle { start, solution: solution[..moves_to_win(solution, start)] }
+}
+
+fn moves_to_win(solution: [Direction], start: Cellar) -> Int {
+  proved require solves(solution, start)
+  claim 0 <= result <= solution.size and solves(solution[..result], start)
+  claim every made in 0..result { not solves(solution[..made], start) }
+
+  var cellar = start
+  for made, direction in solution {
+    invariant identical(some(cellar), reached(start, solution[..made]))
+    invariant every fewer in 0..made { not solves(solution[..fewer], start) }
+
+    if cellar.is_solved() { return made }
+    cellar.move(direction) catch _ { panic("one of a solution's moves was refused") }
+  }
+
+  solution.size
 }
 
 // A cellar and a supposed solution, which nothing has checked yet.
