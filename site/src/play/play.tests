@@ -98,3 +98,12 @@ test "a shelf explains what it stops, and shows what's under it" {
   play(tab, "R")
   expect status(tab) == "The shelf clears size 2, and this block would still be size 3."
 }
+
+test "a block under a shelf takes the place of the shelf's label" {
+  tab = open_tab("/shared?plan=@2=..%20...2a%20.....&drying=4&solution=DRRR")
+  play(tab, "R")
+  expect drawn(tab, "shelf") == ["2,0"] and drawn(tab, "block") == ["2,0 1", "3,1 2"]
+  expect drawn(tab, "countdown") == ["1,0 4", "2,0 4"]
+  tab.click("Undo")
+  expect drawn(tab, "shelf") == ["2,0 ≤2"]
+}
