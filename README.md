@@ -2,7 +2,7 @@
 
 A crate puzzle in a warm cellar. Every push melts a layer off a block and leaves a wet trail that other blocks skate on, so you spend some of the ice to get the rest to its bays at just the right size.
 
-- **Play** with the arrow keys or WASD, by swiping, or by tapping a square. Z undoes, Y redoes and R restarts. A dashed outline shows where a push would end.
+- **Play** with the arrow keys or WASD, by swiping, or by tapping a square. Z undoes, Y redoes and R restarts. A dashed outline shows where a push would end. A block under a shelf has the only size on its square, so an outline there has no number.
 - **Cellars** has twenty, of which the first eight teach the game. **Daily** and **Random** make new ones.
 - **Hint** (H) shows the way to the next push, or takes you back to before the cellar was lost. **Solution** plays the whole thing.
 - **Workshop** lets you draw a cellar, and gives you a link to it once the solver has solved it. Its Undo and Redo reach 1,000 changes, and outlast a reload or a closed tab. An open workshop drops them when another tab changes the draft. If the browser is short of room, the draft comes first, and only the nearest changes are kept, or none.

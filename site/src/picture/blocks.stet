@@ -50,7 +50,7 @@ pub view IceBlock(block: Block, is_delivered: Bool, slide_time: Duration) {
 
 // An outline of where a block would stop, and the size that it would be. If another block is there
 // now, the outline is tucked into a corner so as not to hide it.
-pub view Landing(block: Block, is_tucked: Bool) {
+pub view Landing(block: Block, is_tucked: Bool, shows_size: Bool) {
   <g class="landing" transform={placement(block.at)}>
     <g class.tucked={is_tucked}>
       <rect
@@ -61,7 +61,7 @@ pub view Landing(block: Block, is_tucked: Bool) {
         rx="14"
         transform="scale({scale_of(if is_tucked { 1 } else { max(block.size, 1) })})"
       />
-      <text y="10">{block.size}</text>
+      if shows_size { <text y="10">{block.size}</text> }
     </g>
   </g>
 }

@@ -30,6 +30,9 @@ pub view Stage(room: Room, children: view(), ...svg) {
 pub view Scene(cellar: Cellar, facing: Direction, children: view()) {
   <Puddles water={cellar.water} splashed_from={cellar.porter}/>
   <Bays room={cellar.room}/>
+
+  // A shelf goes behind the block that it covers, and in front of any that skates through.
+  <Shelves room={cellar.room} blocks={cellar.blocks} are_covering={true}/>
   for i, block in cellar.blocks key i {
     // The porter stands where a pushed block began, so this is how far it has come.
     distance = block.at.distance_to(cellar.porter)
@@ -55,10 +58,10 @@ pub view Bays(room: Room) {
   }
 }
 
-pub view Shelves(room: Room, blocks: [Block]) {
+pub view Shelves(room: Room, blocks: [Block], are_covering: Bool = false) {
   for i, square in room.squares() key i {
-    if room.tile(square) == :shelf {
-      <Shelf is_covering={is_occupied(blocks, square)} transform={placement(square)}/>
+    if room.tile(square) == :shelf and is_occupied(blocks, square) == are_covering {
+      <Shelf is_covering={are_covering} transform={placement(square)}/>
     }
   }
 }

@@ -23,8 +23,7 @@
 .straw { stroke: #a5762a; stroke-width: 2.5; stroke-linecap: round }
 .stencil { fill: #ffcd62; font-size: 48px }
 
-.shelf { transition: opacity 0.3s }
-.shelf.covering { opacity: 0.24 }
+.covering .plank { transform: translateY(-33px) scaleY(0.45) }
 .legs { stroke: #4f2d14; stroke-width: 8 }
 .bottle { fill: #2f6b45; stroke: #173523; stroke-width: 2 }
 .jam { fill: #a82f3c; stroke: #54151c; stroke-width: 2 }

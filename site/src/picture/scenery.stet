@@ -93,20 +93,24 @@ pub view Bay(size: Int, ...g) {
   </g>
 }
 
-// A shelf fades when there's a block under it, so that the block's size can be read.
+// With a block under it, a shelf has no label, and its top is drawn higher to clear the ice.
 pub view Shelf(is_covering: Bool = false, ...g) {
   <g class="shelf" class.covering={is_covering} ...>
     <rect class="shadow" x="-46" y="-30" width="92" height="74" rx="4"/>
-    <path class="legs" d="M-42 10v35M42 10v35"/>
-    <rect class="lid" x="-48" y="-44" width="96" height="54" rx="3"/>
-    <path class="grain" d="M-48-26h96M-48-8h96"/>
-    <rect class="staves" x="-48" y="8" width="96" height="10" rx="2"/>
-    <path class="bottle" d="M-33-10v-22q0-6 5-8v-12h6v12q5 2 5 8v22z"/>
-    <rect class="jam" x="-9" y="-35" width="20" height="24" rx="5"/>
-    <rect class="label" x="-10" y="-39" width="22" height="7" rx="2"/>
-    <path class="cheese" d="M18-12v-11l23-10v21z"/>
-    <rect class="label" x="-21" y="2" width="42" height="27" rx="4"/>
-    <text class="clearance" y="23">"≤{shelf_clearance}"</text>
+    <path class="legs" d="M-42-30v75M42-30v75"/>
+    <g class="plank">
+      <rect class="lid" x="-48" y="-44" width="96" height="54" rx="3"/>
+      <path class="grain" d="M-48-26h96M-48-8h96"/>
+      <rect class="staves" x="-48" y="8" width="96" height="10" rx="2"/>
+      <path class="bottle" d="M-33-10v-22q0-6 5-8v-12h6v12q5 2 5 8v22z"/>
+      <rect class="jam" x="-9" y="-35" width="20" height="24" rx="5"/>
+      <rect class="label" x="-10" y="-39" width="22" height="7" rx="2"/>
+      <path class="cheese" d="M18-12v-11l23-10v21z"/>
+    </g>
+    if not is_covering {
+      <rect class="label" x="-21" y="2" width="42" height="27" rx="4"/>
+      <text class="clearance" y="23">"≤{shelf_clearance}"</text>
+    }
   </g>
 }
 

@@ -54,7 +54,14 @@ pub view Board(game: session, advice: Advice?) {
     </Scene>
     if not game.is_solved {
       for block in game.attempt.forecast() key "{block.at.x} {block.at.y} {block.size}" {
-        <Landing block={block} is_tucked={game.attempt.cellar.block_at(block.at) is not none}/>
+        is_taken = game.attempt.cellar.block_at(block.at) is not none
+
+        // A block that's under a shelf has the only size on its square.
+        <Landing
+          block={block}
+          is_tucked={is_taken}
+          shows_size={not (is_taken and @room.tile(block.at) == :shelf)}
+        />
       }
     }
   </Stage>

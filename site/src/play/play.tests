@@ -92,7 +92,7 @@ test "a shelf explains what it stops, and shows what's under it" {
   play(tab, "UR")
   expect drawn(tab, "covering") == []
   play(tab, "R")
-  expect drawn(tab, "covering") == ["4,1 ≤2"]
+  expect drawn(tab, "covering") == ["4,1"] and drawn(tab, "landing") == ["4,1", "5,1 1"]
 
   tab.visit("/shared?plan=a2@4%3D&drying=4&solution=L")
   play(tab, "R")
