@@ -55,6 +55,7 @@ These are **only tested**:
 - In small cellars, a hint is on a shortest way and ends at the next push, and the way back is no longer than it has to be. Where the solver gives up, it may be longer, and if it's more than the 1,000 moves that Undo remembers, it leads to the start. In a linked cellar, hints follow the link's solution for as long as the player does.
 - A walking route is a shortest one, and pushes nothing.
 - Each numbered cellar's par is the fewest moves possible, which a test has the solver confirm.
+- Each numbered cellar's tip is true of its solution, as rules/tips.tests reads it.
 - The generator finds a cellar for each seed that was tried, with a solution that skates and spends a spare block.
 - A date, a number or a name goes on giving the same cellar, which matters because best results are filed under it. rules/pinned/ has all twenty numbered cellars and a sample of 60 generated ones, so a change that touches only other seeds would get past it.
 - If no worker can be started, as when the connection has gone, hints and the workshop still work, and Daily and Random offer to try again.

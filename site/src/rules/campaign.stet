@@ -251,7 +251,7 @@ pub const levels: List<Level> = [
   Level {
     chapter: :deep,
     name: "Heavy goods",
-    tip: "Both orders are large, so make the little one count.",
+    tip: "Both orders are large, so let each big block skate on the other's trail.",
     drying_time: 6,
     plan: """
       #..=..#

@@ -104,7 +104,8 @@ fn has_true_tip(level: Level) -> Bool {
     "Spend the small blocks, so that the large one arrives almost whole." =>
       skates(slides, 7, 4) and needs_block(4, level) and pushes(slides, 7) == 2
     "Every block has a bay. The question is which." => blocks == orders.size
-    "Both orders are large, so make the little one count." => needs_block(2, level)
+    "Both orders are large, so let each big block skate on the other's trail." =>
+      orders == [3, 4] and skates(slides, 7, 6) and skates(slides, 6, 7)
     "The same trail can carry ice both ways." => [Direction.left, :right].all(way => {
       slides.any(it => it.direction == way and it.trails.size > 0 and it.squares[0].y == 4)
     })
