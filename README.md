@@ -7,9 +7,7 @@ A crate puzzle in a warm cellar. Every push melts a layer off a block and leaves
 - **Hint** (H) shows the way to the next push, or takes you back to before the cellar was lost. **Solution** plays the whole thing.
 - **Workshop** lets you draw a cellar, and gives you a link to it once the solver has solved it. Its Undo and Redo reach 1,000 changes, and outlast a reload or a closed tab. An open workshop drops them when another tab changes the draft. If the browser is short of room, the draft comes first, and only the nearest changes are kept, or none.
 
-Par earns three stars, and up to half as many moves again earns two. A linked cellar's par is the length of the link's solution, up to the move that fills the last bay. In a link written by hand, that solution may wander before the win, and it still sets par, which can then be beaten.
-
-Your best results, your draft and the moves in each half-played cellar stay in your browser, if it has room. A cellar that's played in two tabs keeps the moves of the one that moved last.
+Par earns three stars, and up to half as many moves again earns two. Your best results, your draft and the moves in each half-played cellar stay in your browser, if it has room. A cellar that's played in two tabs keeps the moves of the one that moved last.
 
 On a phone held sideways, the controls stand beside the cellar, and playing needs no scrolling. There, an order of more than three bays scrolls in its own box, as does a hint of more than some 70 steps. The workshop still scrolls.
 
@@ -22,11 +20,13 @@ The page is HTML and SVG, written in Stet. Stet's pages are experimental, and th
 
 Serve site/dist at the top of a site, with index.html for any path that isn't a file.
 
-## Open questions
+## Limits
 
-- **Should an author be able to issue a cellar by solving it?** Now only the solver can, and it may give up on an open 10 by 10 room with a single block.
-- **Should results be filed under the plan?** They and the unfinished moves are filed under a date, a number or a name, so the generator can never change. Yesterday's daily can't be reopened.
-- **Should saves outlast a browser that's killed?** It can lose the last minute of them. Stet has a safer place to keep them, to which what's already saved would have to be moved.
+- There's only one draft, and a link can't be opened in the workshop.
+- Only the solver can issue a cellar from the workshop, and it may give up on an open 10 by 10 room with a single block.
+- A linked cellar's par is the length of the link's solution, up to the move that fills the last bay. In a link written by hand, that solution may wander before the win. It still sets par, which can then be beaten.
+- Results and unfinished moves are filed under a date, a number or a name. Yesterday's daily can't be reopened.
+- A browser that's killed can lose the last minute of saves.
 
 ## The rules
 
@@ -57,7 +57,7 @@ These are **only tested**:
 - Each numbered cellar's par is the fewest moves possible, which a test has the solver confirm.
 - Each numbered cellar's tip is true of its solution, as rules/tips.tests reads it.
 - The generator finds a cellar for each seed that was tried, with a solution that skates and spends a spare block.
-- A date, a number or a name goes on giving the same cellar, which matters because best results are filed under it. rules/pinned/ has all twenty numbered cellars and a sample of 60 generated ones, so a change that touches only other seeds would get past it.
+- A date, a number or a name goes on giving the same cellar, which matters because best results are filed under it. rules/pinned/ has all twenty numbered cellars and a sample of 60 generated ones, so a change that touches only other seeds would get past it. If a pinned cellar ever changes, the generator is mended and the pin stays.
 - If no worker can be started, as when the connection has gone, hints and the workshop still work, and Daily and Random offer to try again.
 - At 800 by 360, 844 by 390 and 667 by 375, a cellar, its status line and its controls fit the window, and so do the replay and the panel after a win. That's measured for every numbered cellar, whose squares are at least 32 pixels wide, and for a few extreme linked ones.
 - Whatever is done in the workshop, one more press takes it back, even after a reload.

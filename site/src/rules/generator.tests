@@ -15,9 +15,9 @@ test "the seed alone decides the cellar" {
 // Each line has a seed, and its cellar's drying time and plan. A date's seed is its digits.
 const pinned: Str = embed "pinned/generated.txt"
 
-// Best results are filed under the date or the number, so don't just update the list if this fails.
-// Either undo the change, or file the new cellars' results under new names in generated.stet. The
-// cause may be in the solver, the routes or the rules, which all steer the generator.
+// Best results are filed under the date or the number, so if this fails, mend the generator and
+// leave the list as it is. The cause may be in the solver, the routes or the rules, which all steer
+// the generator.
 test "each date and number still gives the cellar that its best result was for" {
   set_time_limit(2m)
   line = pinned.lines()[each(0..60)]
