@@ -5,9 +5,9 @@ A crate puzzle in a warm cellar. Every push melts a layer off a block and leaves
 - **Play** with the arrow keys or WASD, by swiping, or by tapping a square. Z undoes, Y redoes and R restarts. A dashed outline shows where a push would end. A block under a shelf has the only size on its square, so an outline there has no number.
 - **Cellars** has twenty, of which the first eight teach the game. **Daily** and **Random** make new ones.
 - **Hint** (H) shows the way to the next push, or takes you back to before the cellar was lost. **Solution** plays the whole thing.
-- **Workshop** lets you draw a cellar, and gives you a link to it once the solver has solved it. Its Undo and Redo reach 1,000 changes, and outlast a reload or a closed tab. An open workshop drops them when another tab changes the draft. If the browser is short of room, the draft comes first, and only the nearest changes are kept, or none.
+- **Workshop** lets you draw cellars of your own, try them, and send them as links. **Edit a copy** takes any cellar there.
 
-Par earns three stars, and up to half as many moves again earns two. Your best results, your draft and the moves in each half-played cellar stay in your browser, if it has room. A cellar that's played in two tabs keeps the moves of the one that moved last.
+Par earns three stars, and up to half as many moves again earns two. Your best results, your drafts and the moves in each half-played cellar stay in your browser, if it has room. A cellar that's played in two tabs keeps the moves of the one that moved last.
 
 On a phone held sideways, the controls stand beside the cellar, and playing needs no scrolling. There, an order of more than three bays scrolls in its own box, as does a hint of more than some 70 steps. The workshop still scrolls.
 
@@ -20,10 +20,18 @@ The page is HTML and SVG, written in Stet. Stet's pages are experimental, and th
 
 Serve site/dist at the top of a site, with index.html for any path that isn't a file.
 
+## The workshop
+
+- **Drafts** are listed oldest first, and the workshop reopens at the one that you last had open. A new one is an empty 7 by 4 room whose trails last 9. Deleting the open draft opens the first that's left, or a new one if none is. A copy has its cellar's starting position, size, drying time and name, and the issued solution as yours.
+- **Try it** plays any draft that has a porter and a bay, whatever the foreman says. A trial has no par, stars, Hint or Solution. It starts afresh each time, touches no best result or unfinished moves, and can't be sent to anyone.
+- **Your solution** is the moves of a finished trial, less any undone, unless the draft has one that works and takes no more moves. It stays whole through every edit. It works if it fills the last bay of the drawing as it is now before any move is refused, and it counts only that far.
+- **Play it** and **Copy link** appear once the foreman has reported, if he solved the draft or your solution works. The link carries his solution if he has one, and otherwise yours.
+- **A name** is any text, without spaces at its ends, cut to 40 characters. It goes in the link and heads the cellar. A linked cellar's results and unfinished moves are filed by its drawing and drying time, whatever its name.
+- **Undo** and **Redo** are for the whole workshop. One press takes back an edit, a kept solution, a whole rename, or a new, copied or deleted draft, and shows that draft if it still exists. They reach 1,000 changes, and outlast a reload or a closed tab. An open workshop drops them when another tab changes a draft, but switching drafts isn't a change. If the browser is short of room, the drafts come first, and only the nearest changes are kept, or none.
+
 ## Limits
 
-- There's only one draft, and a link can't be opened in the workshop.
-- Only the solver can issue a cellar from the workshop, and it may give up on an open 10 by 10 room with a single block.
+- The foreman may give up on an open 10 by 10 room with a single block. Such a cellar gets its link only once you've solved it yourself.
 - A linked cellar's par is the length of the link's solution, up to the move that fills the last bay. In a link written by hand, that solution may wander before the win. It still sets par, which can then be beaten.
 - Results and unfinished moves are filed under a date, a number or a name. Yesterday's daily can't be reopened.
 - A browser that's killed can lose the last minute of saves.
