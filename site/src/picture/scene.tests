@@ -17,7 +17,7 @@ fn shelved_block(edit rng: Rng) -> (Proposal, Attempt, Block)? {
   plan = plan_of(text, drying_time)
   :solvable(solution) = solve(try plan.cellar(), 1000) else return none
   proposal = Proposal { plan, solution }
-  var attempt = Attempt(try proposal.issued())
+  var attempt = Attempt(try proposal.issued()?.start)
   for _ in 0..rng.below(30) {
     attempt.move(Direction.all[rng.below(4)]) catch _ { continue }
     if attempt.cellar.is_solved() { return none }

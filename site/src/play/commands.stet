@@ -2,7 +2,7 @@
 import widgets/shortcuts { Command }
 import ../rules/grid { Direction }
 
-pub type Order = move(Direction) | undo | redo | restart | hint | watch
+pub type Order = move(Direction) | undo | redo | restart | hint
 
 const move_keys: List<Command<Order>> = [
   Command { id: :move(:up), label: "Move up", keys: "up" },

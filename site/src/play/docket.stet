@@ -2,7 +2,8 @@
 import icons { Icon }
 import ../rules/attempt { Attempt }
 
-pub view Docket(attempt: Attempt, par: Int, best: Int?) {
+// Its children go beside the count.
+pub view Docket(attempt: Attempt, children: view()) {
   live room = attempt.cellar.room
 
   <section class="docket" aria-label="Delivery note">
@@ -16,16 +17,20 @@ pub view Docket(attempt: Attempt, par: Int, best: Int?) {
     </ul>
     <dl>
       <div><dt>"Moves"</dt><dd id="moves">{attempt.moves.size}</dd></div>
-      <div><dt>"Par"</dt><dd id="par">{par}</dd></div>
-      <div>
-        <dt>"Best"</dt>
-        <dd id="best">
-          if best is some(moves) { {moves} } else { "–" }
-        </dd>
-      </div>
+      children()
     </dl>
     <p>"Trails last {attempt.cellar.water.drying_time.with_noun("move", "moves")}"</p>
   </section>
+}
+
+pub view Targets(par: Int, best: Int?) {
+  <div><dt>"Par"</dt><dd id="par">{par}</dd></div>
+  <div>
+    <dt>"Best"</dt>
+    <dd id="best">
+      if best is some(moves) { {moves} } else { "–" }
+    </dd>
+  </div>
 }
 
 view OrderLine(size: Int, is_delivered: Bool) {

@@ -1,10 +1,11 @@
 // The state of a cellar that's being played.
 import extra/undo
 import ../rules/attempt { Attempt }
+import ../rules/cellar { Cellar }
 import ../rules/grid { Direction, Square }
 import ../rules/ice { Obstacle }
 import ../rules/noise { noise_between }
-import ../rules/puzzle { Puzzle }
+import ../rules/puzzle { replay }
 import ../rules/route { route_to }
 import ../sounds
 
@@ -13,8 +14,8 @@ const walking_pace = 120ms
 pub type Refusal = blocked(Direction, Obstacle) | distant_block | no_route
 
 // A history in which each of the moves can be undone.
-fn history_of(moves: [Direction], puzzle: Puzzle) -> undo.History<Attempt> {
-  var history = undo.History<Attempt>.new(), attempt = Attempt(puzzle)
+fn history_of(moves: [Direction], start: Cellar) -> undo.History<Attempt> {
+  var history = undo.History<Attempt>.new(), attempt = Attempt(start)
   for direction in moves {
     history.record(attempt)
     attempt.move(direction) catch _ { panic("one of an attempt's moves was refused") }
@@ -23,13 +24,13 @@ fn history_of(moves: [Direction], puzzle: Puzzle) -> undo.History<Attempt> {
   history
 }
 
-// It carries on from `saved_moves`. `on.solve` is sent the number of moves that it took.
-pub helper session(puzzle: Puzzle, saved_moves: List<Direction>, on.solve: Int) {
-  pub var attempt = Attempt.resumed(puzzle, saved_moves)
-  var history = history_of(@attempt.moves, puzzle)
+// It carries on from `saved_moves`. `on.solve` is sent the moves that won.
+pub helper session(start: Cellar, saved_moves: List<Direction>, on.solve: List<Direction>) {
+  pub var attempt = Attempt.resumed(start, saved_moves)
+  var history = history_of(@attempt.moves, start)
 
-  // Undo, redo and restart all keep to this puzzle.
-  tested claim @attempt.cellar == puzzle.after(@attempt.moves)
+  // Undo, redo and restart all keep to this cellar.
+  tested claim replay(start, @attempt.moves) == @attempt.cellar
 
   // Why the player's last request did nothing.
   pub var refusal: Refusal? = none
@@ -81,13 +82,13 @@ pub helper session(puzzle: Puzzle, saved_moves: List<Direction>, on.solve: Int) 
 
     sounds.play(noise_between(@attempt.cellar, next.cellar))
     go_to(next)
-    if @is_solved { on.solve(next.moves.size) }
+    if @is_solved { on.solve(next.moves) }
   }
 
   // Starting over is a step like any other, so Undo takes it back.
   pub fn restart() {
     interrupt()
-    go_to(Attempt(puzzle))
+    go_to(Attempt(start))
   }
 
   pub fn take_back() {

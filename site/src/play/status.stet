@@ -4,7 +4,6 @@ import ../rules/grid { Direction }
 import ../rules/ice { Obstacle }
 import ../rules/room { shelf_clearance }
 import ../rules/supply { lacks_ice }
-import ./hints { hints }
 import ./session { Refusal, session }
 
 fn explain(refusal: Refusal) -> Text {
@@ -29,16 +28,16 @@ fn describe(obstacle: Obstacle) -> Text {
   }
 }
 
-pub view Status(game: session, foreman: hints, tip: Str) {
+pub view Status(game: session, advice: Advice?, is_thinking: Bool, tip: Str) {
   <div class="message" role="status">
     if game.is_solved {
       <p>"Delivered in {game.attempt.moves.size.with_noun("move", "moves")}!"</p>
     } else if game.refusal is some(refusal) {
       <p class="trouble">{explain(refusal)}</p>
-    } else if foreman.is_thinking {
+    } else if is_thinking {
       <p>"The foreman is thinking…"</p>
-    } else if foreman.advice is some(advice) {
-      <Hint advice={advice} on.back={game.go_back(value)}/>
+    } else if advice is some(given) {
+      <Hint advice={given} on.back={game.go_back(value)}/>
     } else if lacks_ice(game.attempt.cellar) {
       <p class="trouble">"Too much has melted to fill the order. Undo, or restart."</p>
     } else {

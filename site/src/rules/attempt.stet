@@ -1,8 +1,8 @@
-// One try at a puzzle: the moves so far, and where they've led.
+// One try at a cellar: the moves so far, and where they've led.
 import ./cellar { Cellar }
 import ./grid { Direction }
 import ./ice { Block, Obstacle }
-import ./puzzle { Puzzle, reached, replay }
+import ./puzzle { reached, replay }
 
 pub type Attempt {
   pub readonly start: ProofOnly<Cellar>,
@@ -12,23 +12,23 @@ pub type Attempt {
   // Hints work from the moves alone, and a best result is their count.
   claim identical(some(@cellar), reached(@start, @moves))
 
-pub fn Attempt.new(puzzle: Puzzle) -> Attempt {
-  claim identical(result.start, puzzle.start) and result.moves.is_empty()
+pub fn Attempt.new(start: Cellar) -> Attempt {
+  claim identical(result.start, start) and result.moves.is_empty()
 
-  Attempt { start: proof_only(puzzle.start), cellar: puzzle.start, moves: [] }
+  Attempt { start: proof_only(start), cellar: start, moves: [] }
 }
 
 // Takes up an attempt from its saved moves, or starts afresh if they leave nothing to play.
-pub fn Attempt.resumed(puzzle: Puzzle, moves: [Direction]) -> Attempt {
-  spec is_unfinished = reached(puzzle.start, moves) is some(cellar) and not cellar.is_solved()
-  claim identical(result.start, puzzle.start)
+pub fn Attempt.resumed(start: Cellar, moves: [Direction]) -> Attempt {
+  spec is_unfinished = reached(start, moves) is some(cellar) and not cellar.is_solved()
+  claim identical(result.start, start)
   claim if is_unfinished { result.moves == moves } else { result.moves.is_empty() }
 
-  if replay(puzzle.start, moves) is some(cellar) and not cellar.is_solved() {
-    return Attempt { start: proof_only(puzzle.start), cellar, moves }
+  if replay(start, moves) is some(cellar) and not cellar.is_solved() {
+    return Attempt { start: proof_only(start), cellar, moves }
   }
 
-  Attempt(puzzle)
+  Attempt(start)
 }
 
 pub fn Attempt.move(edit self, direction: Direction) fails Obstacle {

@@ -1,5 +1,5 @@
-// A cellar with a solution. It's all that the page can play, and `issue` is the only way to get
-// one.
+// A cellar with a solution. It's all that the page can play, apart from a trial in the workshop,
+// and `issue` is the only way to get one.
 import ./cellar { Cellar }
 import ./grid { Direction }
 import ./plan { Plan }

@@ -41,5 +41,5 @@
 
   .tools { grid-area: history; margin-top: 0.3rem }
   .tools + .tools { grid-area: help }
-  .tools button { gap: 0; padding: 0.25rem 0 }
+  .tools :global(button) { gap: 0; padding: 0.25rem 0 }
 }
