@@ -1,0 +1,70 @@
+// What every screen that plays a cellar has: the board, its keys and controls, and the count.
+import icons { Icon }
+import widgets/shortcuts
+import ../rules/advice { Advice }
+import ../shell { Heading, Shell }
+import ./board { Board }
+import ./commands { Order, all_keys }
+import ./docket { Docket }
+import ./pad { Pad }
+import ./session { session }
+import ./status { Status }
+
+// `targets` go beside the count of moves, `more_tools` are the second row of buttons, and `result`
+// shows after a win.
+pub view Bench(
+  game: session,
+  place: Str,
+  name: Str,
+  tip: Str,
+  advice: Advice? = none,
+  is_thinking: Bool = false,
+  on.hint,
+  targets: view(),
+  more_tools: view(),
+  result: view(),
+  children: view(),
+) {
+  var listener = shortcuts.Listener()
+
+  fn obey(order: Order) {
+    match order {
+      :move(direction) => game.move(direction)
+      :undo => game.take_back()
+      :redo => game.redo()
+      :restart => game.restart()
+      :hint => on.hint()
+    }
+  }
+
+  <Shell
+    name={name}
+    on.keydown={if @listener.press(event, all_keys) is some(order) { obey(order) }}
+  >
+    <main class="bench">
+      <Heading above={place} name={name}/>
+      <div class="scene">
+        <Board game={game} advice={advice}/>
+        <Status game={game} advice={advice} is_thinking={is_thinking} tip={tip}/>
+        if game.is_solved { result() }
+      </div>
+      <aside>
+        <Docket attempt={game.attempt}>targets()</Docket>
+        <div class="tools">
+          <button disabled={not game.can_undo} on.click={game.take_back()}>
+            <Icon name={icons.undo_2}/>"Undo"
+          </button>
+          <button disabled={not game.can_redo} on.click={game.redo()}>
+            <Icon name={icons.redo_2}/>"Redo"
+          </button>
+          <button disabled={game.attempt.moves.is_empty()} on.click={game.restart()}>
+            <Icon name={icons.rotate_ccw}/>"Restart"
+          </button>
+        </div>
+        <div class="tools">more_tools()</div>
+        <Pad on.move={game.move(value)}/>
+      </aside>
+    </main>
+    children()
+  </Shell>
+}
