@@ -3,11 +3,13 @@ import json { Json }
 import ./plan { Plan }
 import ./water { DryingTime }
 
-// A plan as the browser keeps it. The defaults are the sample that the workshop starts with.
-pub data Drawing { plan: Text = "....#.. .4..2@b ....#.. .......", drying_time: DryingTime = 9 }
+// A plan as the browser keeps it.
+pub data Drawing { plan: Text, drying_time: DryingTime }
   where Plan.parse(plan, drying_time) is not none
+
 pub Drawing is Json
 
+pub const sample = Drawing { plan: "....#.. .4..2@b ....#.. .......", drying_time: 9 }
 pub const empty_room = Drawing { plan: "....... ....... ....... .......", drying_time: 9 }
 
 pub fn Drawing.of(plan: Plan) -> Drawing {
@@ -26,6 +28,7 @@ pub type Drafts { pub readonly all: List<Draft>, pub readonly next_id: Int }
   claim not @all.is_empty()
   claim every i in 1..@all.size { @all[i - 1].id < @all[i].id }
   claim every draft in @all { draft.id < @next_id }
+
 pub Drafts is Json
 
 pub fn Drafts.new(first: Drawing) -> Drafts {
@@ -36,7 +39,8 @@ pub fn Drafts.position(self, id: Int) -> Int? { @all.find_where(draft => draft.i
 
 pub fn Drafts.get(self, id: Int) -> Draft? { @all.first_where(draft => draft.id == id) }
 
-// A change at one place in the list. It holds only what's new, so that a thousand are quick to save.
+// A change at one place in the list. It holds only what's new, so that a thousand are quick to
+// save.
 pub data Step { at: Int, change: Change }
 pub type Change = redraw(Drawing) | insert(Draft) | remove | replace(Draft)
 pub Step is Json

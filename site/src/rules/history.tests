@@ -1,6 +1,6 @@
 import ./drafts { Drawing, empty_room }
 
-fn drying_in(moves: Int) -> Drawing { Drawing { drying_time: moves } }
+fn drying_in(moves: Int) -> Drawing { Drawing { ..empty_room, drying_time: moves } }
 
 fn drying_times(history: History) -> List<Int> {
   history.drafts.all.map(draft => Int(draft.drawing.drying_time))

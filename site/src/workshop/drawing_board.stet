@@ -1,76 +1,87 @@
-// The plan that's being drawn in the workshop, which the browser keeps.
-import json { Json }
+// The workshop's drafts, which the browser keeps, and the one of them that's open in this tab.
 import storage
-import extra/undo
 import ../rules/drafting
+import ../rules/drafts { Drafts, Drawing, Step, sample }
 import ../rules/grid { Square }
-import ../rules/plan { Mark, Plan }
+import ../rules/history { History }
+import ../rules/plan { Mark }
 import ../rules/water { DryingTime }
+import ./only_draft
 import ./saved_history
 
-pub data Draft { plan: Text = "....#.. .4..2@b ....#.. .......", drying_time: DryingTime = 9 }
-pub Draft is Json
+// Before there was a list there was this one draft, which stands in until a list has been saved.
+live older = storage.slot("draft", only_draft.Draft {})
+live saved = storage.slot("drafts", Drafts(sample), on.outside_change: drop_history())
 
-pub fn Draft.parsed(self) -> Plan? { Plan.parse(@plan, @drying_time) }
+pub live drafts = @saved.found else @older.value.listed()
+var history = History { drafts: @drafts }
 
-// The slot keeps a copy of any text that this refuses, before it saves over it.
-fn read_draft(text: Str) -> Draft? {
-  draft = try json.try_decode<Draft>(text)
-  if draft.parsed() is none { none } else { draft }
-}
+pub live open = @drafts.all[0]
+pub live plan = @open.drawing.parsed()
+pub live can_undo = not @history.earlier.is_empty()
+pub live can_redo = not @history.later.is_empty()
 
-var history = undo.History<Draft>.new()
+pub type Edit = paint(Square, Mark) | resize(width: Size, height: Size) | dry_in(DryingTime) | clear
 
-live saved =
-  storage.slot("draft", Draft {}, from_text: read_draft, on.outside_change: @history.clear())
-
-pub live plan = @saved.value.parsed() else panic("the workshop saved a plan that it can't read")
-pub live can_undo = @history.can_undo()
-pub live can_redo = @history.can_redo()
-
-pub type Change =
-  | paint(Square, Mark)
-  | resize(width: Size, height: Size)
-  | dry_in(DryingTime)
-  | clear
-
-pub fn make(change: Change) {
-  var next = copy @plan
+pub fn make(change: Edit) {
+  at = locate(@open.id) else return
+  var next = @drafts.all[at].drawing.parsed()
   match change {
+    // Another tab may have just cut the square off.
+    :paint(square, _) if not next.room().squares().has(square) => return
     :paint(square, mark) => drafting.paint(edit next, square, mark)
     :resize(width, height) => drafting.resize(edit next, width, height)
     :dry_in(moves) => next.drying_time = moves
     :clear => for edit row in next.rows { row.fill(:stone) }
   }
 
-  if next == @plan { return }
-  @history.record(@saved.value)
-  save(Draft { plan: next.text(), drying_time: next.drying_time })
+  take_step(Step { at, change: :redraw(Drawing.of(next)) })
 }
 
 pub fn take_back() {
-  var earlier = copy @saved.value
-  if @history.undo(edit earlier) { save(earlier) }
+  catch_up()
+  if @history.undo() is not none { save() }
 }
 
 pub fn redo() {
-  var later = copy @saved.value
-  if @history.redo(edit later) { save(later) }
+  catch_up()
+  if @history.redo() is not none { save() }
 }
 
 // If this tab has a history already, it may reach farther than the browser had room for.
-pub fn resume_history() {
+pub fn resume() {
+  catch_up()
   if @can_undo or @can_redo { return }
-  if saved_history.load(@saved.value) is some(history) { @history = history }
+  if saved_history.load(@drafts) is some(history) { @history = history }
 }
 
-// If the browser is short of room, the draft comes before its history.
-fn save(latest: Draft) {
-  @saved.set(latest)
+// A tab that was frozen may not have heard of another's changes, and mustn't save over them.
+fn catch_up() {
+  @saved.read_again()
+  if @history.drafts != @drafts { drop_history() }
+}
+
+fn drop_history() { @history = History { drafts: @drafts } }
+
+// Where a draft is in the newest list, or none if another tab has deleted it.
+fn locate(id: Int) -> Int? {
+  catch_up()
+  @drafts.position(id)
+}
+
+fn take_step(step: Step) {
+  @history.make(step)
+  save()
+}
+
+// If the browser is short of room, the drafts come before their history.
+fn save() {
+  if @history.drafts == @drafts { return }
+  @saved.set(@history.drafts)
   if @saved.has_failed {
     saved_history.give_up_room()
-    @saved.set(latest)
+    @saved.set(@history.drafts)
   }
 
-  if not @saved.has_failed { saved_history.save(@history, latest) }
+  if not @saved.has_failed { saved_history.save(@history) }
 }

@@ -15,7 +15,7 @@ view Workshop() at "/workshop" {
   live plan = drawing_board.plan
   live room = @plan.room()
 
-  task resume { drawing_board.resume_history() }
+  task resume { drawing_board.resume() }
 
   <Shell name="The workshop">
     <main class="bench">

@@ -64,10 +64,15 @@ test "undo can't erase what another tab has drawn" {
 // Another version of the page may have allowed a larger plan, or had other marks.
 test "a saved draft whose plan can't be read is set aside, and not drawn over" {
   draft = each(`{"plan":"@2a........","drying_time":3}`, `{"plan":"@2a?","drying_time":3}`)
+  (key, text, kept_under) = each(
+    ("draft", "{draft}", "draft"),
+    ("drafts", `{"all":[{"id":1,"drawing":` + draft + `}],"next_id":2}`, "drafts.unread"),
+  )
+
   tab = open_tab("/workshop")
-  tab.store(:local, "draft", draft)
+  tab.store(:local, key, text)
   put(tab, "Shelf", 1, 1)
-  expect drawn(tab, "shelf") == ["0,0 ≤2"] and tab.stored(:local, "draft.unread") == draft
+  expect drawn(tab, "shelf") == ["0,0 ≤2"] and tab.stored(:local, kept_under) == text
 }
 
 test "one Undo too many can be taken back" {
@@ -131,11 +136,37 @@ test "a hundred changes can be undone and redone after a reload" {
   expect marks(tab) == last and last.size == 28 and tab.is_disabled("Redo")
 }
 
+const sample_plan = "....#.. .4..2@b ....#.. ......."
+
+// Saves a draft as the page did when it had only one. The steps are given nearest first.
+fn store_old_draft(tab: BrowserTab, plan: Str, earlier: [Text], later: [Text] = []) {
+  tab.store(:local, "draft", old_draft(plan))
+  (back, forth) = (earlier.map(it => old_draft(it)), later.map(it => old_draft(it)))
+  steps = `"earlier":[` + back.join(",") + `],"later":[` + forth.join(",") + "]"
+  tab.store(:local, "workshop history", `{"from":` + old_draft(plan) + ",{steps}}")
+}
+
+fn old_draft(plan: Str) -> Text { `{"plan":"` + plan + `","drying_time":9}` }
+
+test "the only draft of an older page opens with its Undo and Redo" {
+  tab = open_tab("/cellars")
+  store_old_draft(tab, "3..", earlier: ["2..", "1.."], later: ["4..", "5.."])
+  tab.visit("/workshop")
+  var seen = drawn(tab, "block")
+  for button in ["Undo", "Undo", "Redo", "Redo", "Redo", "Redo"] {
+    tab.click(button)
+    tab.reload()
+    seen += drawn(tab, "block")
+  }
+
+  expect seen == [3, 2, 1, 2, 3, 4, 5].map(size => "0,0 {size}") and tab.is_disabled("Redo")
+}
+
 test "a draft from before Undo was saved opens as it was, with nothing to undo" {
   tab = open_tab("/workshop")
 
   // An older page may also have changed a draft that did have a history.
-  if each(false, true) { tab.click("Clear") }
+  if each(false, true) { store_old_draft(tab, "... ... ...", earlier: [sample_plan]) }
   tab.store(:local, "draft", `{"plan":"@2a ... ...","drying_time":3}`)
   tab.reload()
   expect marks(tab)
@@ -174,7 +205,9 @@ const unsaved_notice = "Your changes couldn't be saved on this device."
 
 test "a draft is saved even if there's no room for its history" {
   tab = open_tab("/workshop")
-  leave_room(tab, 70)
+
+  // The list and Stet's own note about it take over 200 of these, and a history would take as many.
+  leave_room(tab, 300)
   tab.click("Clear")
   expect not tab.is_visible(unsaved_notice)
 
@@ -211,6 +244,19 @@ test "if nothing can be saved, the page says so, and the saved draft keeps its h
   expect marks(tab) == sample
 }
 
+test "changes that can't be saved add up, and are saved once there's room" {
+  tab = open_tab("/workshop")
+  if each(false, true) { tab.click("Clear") }
+  tab.set_storage_full(true)
+  for column in 1..=3 { put(tab, "Shelf", column, 1) }
+  tab.click("Undo")
+  expect drawn(tab, "shelf") == ["0,0 ≤2", "1,0 ≤2"]
+  tab.set_storage_full(false)
+  put(tab, "Shelf", 4, 1)
+  tab.reload()
+  expect drawn(tab, "shelf") == ["0,0 ≤2", "1,0 ≤2", "3,0 ≤2"]
+}
+
 type Edit = paint(column: u8, row: u8) | narrow | widen | dry_sooner | clear | undo | redo
 type Break = stay | reload | leave | reopen
 
@@ -235,7 +281,7 @@ fn take_a_break(edit tab: BrowserTab, kind: Break) {
 fn picture(tab: BrowserTab) -> List<Text> {
   [tab.value("Width"), tab.value("Trails last")]
     + tab.texts(css("#board .block, #board .bay"))
-    + [tab.stored(:local, "draft") else ""]
+    + [tab.stored(:local, "drafts") else ""]
 }
 
 test "whatever is done to a drawing, one more press brings it back, even after a break" (
