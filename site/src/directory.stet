@@ -2,6 +2,7 @@
 import ./picture/thumbnail { Thumbnail }
 import ./progress
 import ./rules/campaign { Chapter, Level, levels }
+import ./rules/plan { Plan }
 import ./rules/scores { max_stars, stars_for }
 import ./shell { Heading, Shell }
 import ./stars { Stars }
@@ -35,7 +36,7 @@ view Directory() at "/cellars" {
 
 view Door(number: Int, level: Level) {
   <a class="door" class.next={progress.first_unsolved() == number} href="/cellars/{number}">
-    <Thumbnail cellar={level.puzzle().start}/>
+    <Thumbnail plan={Plan.of(level.puzzle().start)}/>
     <strong>"{number}. {level.name}"</strong>
     <Stars earned={stars_earned(level)}/>
   </a>

@@ -95,3 +95,24 @@ pub fn Plan.cellar(self) -> Cellar? {
   [porter] = @squares_marked(:porter) else return none
   Cellar.of(@room(), porter, @blocks(), @water())
 }
+
+// The plan of a cellar in which no move has been made.
+pub fn Plan.of(start: Cellar) -> Plan {
+  rows = List.filled_by(
+    start.room.height(),
+    y => List.filled_by(start.room.width(), x => mark_at(Square { x, y }, start)),
+  )
+
+  Plan { rows, drying_time: start.water.drying_time }
+}
+
+fn mark_at(square: Square, start: Cellar) -> Mark {
+  if start.porter == square { return :porter }
+  if start.block_at(square) is some(block) { return :block(block.size) }
+  match start.room.tile(square) {
+    :wall => :wall
+    :shelf => :shelf
+    :bay(size) => :bay(size)
+    :stone => if start.water.is_wet(square) { :spill } else { :stone }
+  }
+}

@@ -1,4 +1,6 @@
+import random
 import ./helpers { plan_of }
+import ./model { random_plan }
 
 test "each symbol is read as its mark" {
   expect plan_of("#.~= @19a ...h").rows == [
@@ -31,4 +33,11 @@ test "every mark that the workshop can paint is read back as itself, in the larg
   rows = List.filled_by(10, y => List.filled_by(10, x => marks[(y * 10 + x) % marks.size]))
   plan = Plan { rows, drying_time: 12 }
   expect Plan.parse(plan.text(), 12) == plan
+}
+
+test "a cellar gives back the plan that it was made from" {
+  var rng = random.new(each(0..200))
+  (text, drying_time) = random_plan(24, edit rng)
+  plan = plan_of(text, drying_time)
+  expect plan.cellar().map(cellar => Plan.of(cellar)) == plan
 }

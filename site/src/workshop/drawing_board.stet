@@ -1,13 +1,15 @@
 // The workshop's drafts, which the browser keeps, and the one of them that's open in this tab.
 import storage
 import ../rules/drafting
-import ../rules/drafts { Drafts, Drawing, Step, sample }
+import ../rules/drafts { Drafts, Drawing, Step, empty_room, sample }
 import ../rules/grid { Square }
 import ../rules/history { History }
 import ../rules/plan { Mark }
 import ../rules/water { DryingTime }
 import ./only_draft
 import ./saved_history
+
+const open_key = "open draft"
 
 // Before there was a list there was this one draft, which stands in until a list has been saved.
 live older = storage.slot("draft", only_draft.Draft {})
@@ -16,7 +18,10 @@ live saved = storage.slot("drafts", Drafts(sample), on.outside_change: drop_hist
 pub live drafts = @saved.found else @older.value.listed()
 var history = History { drafts: @drafts }
 
-pub live open = @drafts.all[0]
+// This is none until this tab has been to the workshop.
+var open_id: Int? = none
+
+pub live open = @drafts.all.first_where(draft => draft.id == @open_id) else @drafts.all[0]
 pub live plan = @open.drawing.parsed()
 pub live can_undo = not @history.earlier.is_empty()
 pub live can_redo = not @history.later.is_empty()
@@ -38,19 +43,36 @@ pub fn make(change: Edit) {
   take_step(Step { at, change: :redraw(Drawing.of(next)) })
 }
 
+pub fn start_new() {
+  catch_up()
+  take_step(@drafts.adding(empty_room))
+}
+
+pub fn delete() {
+  if locate(@open.id) is some(at) { take_step(@drafts.deleting(at)) }
+}
+
+pub fn show(id: Int) {
+  @open_id = id
+  _ = Storage.set(:local, open_key, "{id}")
+}
+
 pub fn take_back() {
   catch_up()
-  if @history.undo() is not none { save() }
+  if @history.undo() is some(step) { save(step) }
 }
 
 pub fn redo() {
   catch_up()
-  if @history.redo() is not none { save() }
+  if @history.redo() is some(step) { save(step) }
 }
 
-// If this tab has a history already, it may reach farther than the browser had room for.
+// Takes up where the workshop was left, in this tab if it has been there, and otherwise in any.
 pub fn resume() {
   catch_up()
+  if @open_id is none { @open_id = Storage.get(:local, open_key)?.to_int() else @open.id }
+
+  // If this tab has a history already, it may reach farther than the browser had room for.
   if @can_undo or @can_redo { return }
   if saved_history.load(@drafts) is some(history) { @history = history }
 }
@@ -71,11 +93,12 @@ fn locate(id: Int) -> Int? {
 
 fn take_step(step: Step) {
   @history.make(step)
-  save()
+  save(step)
 }
 
-// If the browser is short of room, the drafts come before their history.
-fn save() {
+// Saves what a step has done, and shows its draft if that's still there. If the browser is short of
+// room, the drafts come before their history.
+fn save(step: Step) {
   if @history.drafts == @drafts { return }
   @saved.set(@history.drafts)
   if @saved.has_failed {
@@ -83,5 +106,6 @@ fn save() {
     @saved.set(@history.drafts)
   }
 
+  show(if step.change is :remove { @open.id } else { @drafts.all[step.at].id })
   if not @saved.has_failed { saved_history.save(@history) }
 }

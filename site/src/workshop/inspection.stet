@@ -42,7 +42,7 @@ pub view Inspection(plan: Plan) {
   }
 
   <div class="message">
-    <p role="status">
+    <p id="report" role="status">
       if @report is some(report) { {describe(report)} } else { "The foreman is trying it…" }
     </p>
     if @report is some(:sound(proposal)) {

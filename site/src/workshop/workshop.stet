@@ -4,6 +4,7 @@ import ../rules/plan { Mark, max_side }
 import ../rules/water { max_drying_time }
 import ../shell { Heading, Shell }
 import ./brushes { Brushes }
+import ./draft_list { DraftList }
 import ./drawing_board { make }
 import ./inspection { Inspection }
 import ./sketch { Sketch }
@@ -61,6 +62,7 @@ view Workshop() at "/workshop" {
           </button>
           <button on.click={make(:clear)}><Icon name={icons.eraser}/>"Clear"</button>
         </div>
+        <DraftList/>
       </aside>
     </main>
   </Shell>

@@ -1,17 +1,8 @@
-import test_tabs { BrowserTab, becomes_true, css, open_tab }
-import ../reading { drawn, play, status }
+import test_tabs { BrowserTab, css, open_tab }
+import ../reading { drawn, play }
+import ./helpers { marks, put, sample, sample_plan, store_old_draft, verdict }
 
 with test_tabs
-
-fn verdict(tab: BrowserTab) -> Text {
-  expect becomes_true(30s, () => status(tab) != "The foreman is trying it…")
-  status(tab)
-}
-
-fn put(tab: BrowserTab, brush: Str, column: Int, row: Int) {
-  tab.click(brush)
-  tab.click(css("[aria-label^='Column {column}, row {row}:']"))
-}
 
 test "a cellar is built from nothing, and a friend plays it from its link" {
   tab = open_tab("/workshop")
@@ -84,24 +75,6 @@ test "one Undo too many can be taken back" {
   expect drawn(tab, "shelf") == ["0,0 ≤2"]
 }
 
-// The label of each square that isn't bare stone.
-fn marks(tab: BrowserTab) -> List<Text> {
-  var found = List<Text>()
-  for row in 1..=10 {
-    for column in 1..=10 {
-      square = css("[aria-label^='Column {column}, row {row}:']:not([aria-label$=Stone])")
-      if tab.count(square) > 0 { found.push(tab.name_of(square)) }
-    }
-  }
-
-  found
-}
-
-const sample: List<Text> = [
-  "Column 5, row 1: Wall", "Column 2, row 2: Ice 4", "Column 5, row 2: Ice 2",
-  "Column 6, row 2: Porter", "Column 7, row 2: Bay 2", "Column 5, row 3: Wall",
-]
-
 test "Clear can be undone after a reload, and redone after another" {
   tab = open_tab("/workshop")
   tab.click("Clear")
@@ -135,18 +108,6 @@ test "a hundred changes can be undone and redone after a reload" {
   for _ in 0..100 { tab.click("Redo") }
   expect marks(tab) == last and last.size == 28 and tab.is_disabled("Redo")
 }
-
-const sample_plan = "....#.. .4..2@b ....#.. ......."
-
-// Saves a draft as the page did when it had only one. The steps are given nearest first.
-fn store_old_draft(tab: BrowserTab, plan: Str, earlier: [Text], later: [Text] = []) {
-  tab.store(:local, "draft", old_draft(plan))
-  (back, forth) = (earlier.map(it => old_draft(it)), later.map(it => old_draft(it)))
-  steps = `"earlier":[` + back.join(",") + `],"later":[` + forth.join(",") + "]"
-  tab.store(:local, "workshop history", `{"from":` + old_draft(plan) + ",{steps}}")
-}
-
-fn old_draft(plan: Str) -> Text { `{"plan":"` + plan + `","drying_time":9}` }
 
 test "the only draft of an older page opens with its Undo and Redo" {
   tab = open_tab("/cellars")

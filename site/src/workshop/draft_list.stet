@@ -1,0 +1,28 @@
+// The list of drafts, and what can be done to the open one as a whole.
+import icons { Icon }
+import ../picture/thumbnail { Thumbnail }
+import ../rules/drafts { Draft }
+import ./drawing_board
+
+pub view DraftList() {
+  <section class="drafts" aria-label="Your drafts">
+    <div class="actions">
+      <button on.click={drawing_board.start_new()}><Icon name={icons.plus}/>"New draft"</button>
+      <button on.click={drawing_board.delete()}><Icon name={icons.trash_2}/>"Delete draft"</button>
+    </div>
+    <ul>
+      for draft in drawing_board.drafts.all {
+        <Entry draft={draft} is_open={draft.id == drawing_board.open.id}/>
+      }
+    </ul>
+  </section>
+}
+
+view Entry(draft: Draft, is_open: Bool) {
+  <li>
+    <button aria-current={if is_open { "true" }} on.click={drawing_board.show(draft.id)}>
+      <Thumbnail plan={draft.drawing.parsed()} height={36}/>
+      <span>"Untitled"</span>
+    </button>
+  </li>
+}

@@ -1,0 +1,143 @@
+import test_tabs { BrowserTab, css, open_tab }
+import ./helpers { entry, listed, marks, put, sample, sample_plan, settings, store_old_draft }
+
+with test_tabs
+
+const wall = "Column 1, row 1: Wall"
+
+// The sample, a draft with a wall, and an empty one, which is open.
+fn three_drafts() -> BrowserTab {
+  tab = open_tab("/workshop")
+  tab.click("New draft")
+  put(tab, "Wall", 1, 1)
+  tab.click("New draft")
+  tab
+}
+
+test "a new draft is an empty room at the end of the list, and costs no other" {
+  tab = open_tab("/workshop")
+  tab.type("Width", "8")
+  tab.type("Trails last", "2")
+  tab.click("New draft")
+  expect listed(tab) == ["Untitled", "[Untitled]"]
+  expect marks(tab) == [] and settings(tab) == "7 by 4, 9"
+  tab.click(entry(1))
+  expect marks(tab) == sample and settings(tab) == "8 by 4, 2"
+}
+
+test "each draft has a picture of its own, even with no porter" {
+  tab = three_drafts()
+  expect [1, 2, 3].map(n => tab.count(css(".drafts li:nth-child({n}) [fill=none]"))) == [2, 1, 0]
+  expect tab.count(css(".drafts li circle")) == 1
+}
+
+test "the workshop reopens at the draft that was last open" {
+  tab = three_drafts()
+  tab.click(entry(2))
+  tab.close()
+  expect marks(open_tab("/workshop")) == [wall]
+}
+
+test "deleting opens the first draft that's left, or a new one, and Undo puts each back" {
+  tab = three_drafts()
+  tab.click(entry(2))
+  tab.click("Delete draft")
+  expect listed(tab) == ["[Untitled]", "Untitled"] and marks(tab) == sample
+  tab.click("Undo")
+  expect listed(tab) == ["Untitled", "[Untitled]", "Untitled"] and marks(tab) == [wall]
+  tab.click(entry(1))
+  tab.click("Delete draft")
+  tab.click(entry(2))
+  tab.click("Delete draft")
+  expect marks(tab) == [wall]
+  tab.click("Delete draft")
+  expect listed(tab) == ["[Untitled]"] and marks(tab) == []
+  tab.click("Undo")
+  expect listed(tab) == ["[Untitled]"] and marks(tab) == [wall]
+}
+
+test "Undo and Redo show the draft that they change, and switching is no step for either" {
+  tab = three_drafts()
+  tab.click(entry(2))
+  tab.click("Undo")
+  expect listed(tab) == ["Untitled", "[Untitled]"]
+  tab.click(entry(1))
+  tab.click("Undo")
+  expect listed(tab) == ["Untitled", "[Untitled]"] and marks(tab) == []
+  tab.click(entry(1))
+  tab.click("Redo")
+  expect marks(tab) == [wall]
+  tab.click("Redo")
+  expect listed(tab) == ["Untitled", "Untitled", "[Untitled]"]
+}
+
+test "another tab's switch doesn't move this one or drop its Undo, but a change drops it" {
+  (first, second) = (three_drafts(), open_tab("/workshop"))
+  second.click(entry(1))
+  first.click("Cellars")
+  first.click("Workshop")
+  second.click(entry(2))
+  expect listed(first) == ["Untitled", "Untitled", "[Untitled]"] and first.is_enabled("Undo")
+  second.click("Clear")
+  expect listed(first) == ["Untitled", "Untitled", "[Untitled]"] and first.is_disabled("Undo")
+}
+
+test "a draft that was cleared before there was a list is the first, and two tabs add to that" {
+  first = open_tab("/cellars")
+  store_old_draft(first, "....... ....... ....... .......", earlier: [sample_plan])
+  first.visit("/workshop")
+  expect listed(first) == ["[Untitled]"] and marks(first) == []
+  first.click("Undo")
+  expect marks(first) == sample
+
+  second = open_tab("/workshop")
+  second.click("New draft")
+  put(second, "Wall", 1, 1)
+  put(first, "Shelf", 2, 4)
+  for tab in [first, second] {
+    tab.reload()
+    tab.click(entry(2))
+    expect listed(tab).size == 2 and marks(tab) == [wall]
+    tab.click(entry(1))
+    expect marks(tab) == sample + ["Column 2, row 4: Shelf"]
+  }
+}
+
+// Has `tab` miss what's done in another, as it would if it were frozen.
+fn behind_the_back_of(tab: BrowserTab, steps: fn(BrowserTab)) {
+  other = open_tab("/cellars", browser: "copy")
+  for key in tab.stored_keys(:local) { other.store(:local, key, tab.stored(:local, key)) }
+  other.visit("/workshop")
+  steps(other)
+  for key in other.stored_keys(:local) {
+    tab.store(:local, key, other.stored(:local, key), is_heard: false)
+  }
+}
+
+test "a tab that missed another's change doesn't save over it" {
+  tab = three_drafts()
+  behind_the_back_of(tab, other => {
+    other.click(entry(1))
+    other.click("Clear")
+  })
+
+  button = each("Undo", "New draft", "Delete draft", "Column 1, row 1: Stone")
+  tab.click(button)
+  tab.reload()
+  tab.click(entry(1))
+  expect marks(tab) == []
+}
+
+test "what's meant for a draft that another tab has deleted isn't done to a different one" {
+  tab = three_drafts()
+  behind_the_back_of(tab, other => other.click("Delete draft"))
+  tab.click(each("Delete draft", "Column 1, row 1: Stone"))
+  expect listed(tab) == ["[Untitled]", "Untitled"] and marks(tab) == sample
+}
+
+test "a click on a square that another tab has cut off does nothing" {
+  tab = three_drafts()
+  behind_the_back_of(tab, other => other.type("Width", "3"))
+  put(tab, "Wall", 7, 1)
+  expect marks(tab) == [] and settings(tab) == "3 by 4, 9"
+}

@@ -1,0 +1,59 @@
+// What the workshop's tests share.
+import test_tabs { BrowserTab, becomes_true, css }
+import ../reading { text_of }
+
+pub fn verdict(tab: BrowserTab) -> Text {
+  expect becomes_true(30s, () => text_of(tab, "#report") != "The foreman is trying it…")
+  text_of(tab, "#report")
+}
+
+pub fn put(tab: BrowserTab, brush: Str, column: Int, row: Int) {
+  tab.click(brush)
+  tab.click(css("[aria-label^='Column {column}, row {row}:']"))
+}
+
+// The label of each square that isn't bare stone.
+pub fn marks(tab: BrowserTab) -> List<Text> {
+  var found = List<Text>()
+  for row in 1..=10 {
+    for column in 1..=10 {
+      square = css("[aria-label^='Column {column}, row {row}:']:not([aria-label$=Stone])")
+      if tab.count(square) > 0 { found.push(tab.name_of(square)) }
+    }
+  }
+
+  found
+}
+
+pub const sample: List<Text> = [
+  "Column 5, row 1: Wall", "Column 2, row 2: Ice 4", "Column 5, row 2: Ice 2",
+  "Column 6, row 2: Porter", "Column 7, row 2: Bay 2", "Column 5, row 3: Wall",
+]
+
+pub const sample_plan = "....#.. .4..2@b ....#.. ......."
+
+// Saves a draft as the page did when it had only one. The steps are given nearest first.
+pub fn store_old_draft(tab: BrowserTab, plan: Str, earlier: [Text], later: [Text] = []) {
+  tab.store(:local, "draft", old_draft(plan))
+  (back, forth) = (earlier.map(it => old_draft(it)), later.map(it => old_draft(it)))
+  steps = `"earlier":[` + back.join(",") + `],"later":[` + forth.join(",") + "]"
+  tab.store(:local, "workshop history", `{"from":` + old_draft(plan) + ",{steps}}")
+}
+
+fn old_draft(plan: Str) -> Text { `{"plan":"` + plan + `","drying_time":9}` }
+
+// The width, the height and how long trails last.
+pub fn settings(tab: BrowserTab) -> Text {
+  "{tab.value("Width")} by {tab.value("Height")}, {tab.value("Trails last")}"
+}
+
+// The names in the list, with the open draft's in brackets.
+pub fn listed(tab: BrowserTab) -> List<Text> {
+  names = tab.texts(css(".drafts li"))
+  List.filled_by(names.size, i => {
+    if tab.attribute(entry(i + 1), "aria-current") is none { names[i] } else { "[{names[i]}]" }
+  })
+}
+
+// A draft's button in the list, counting from 1.
+pub fn entry(place: Int) -> Text { css(".drafts li:nth-child({place}) button") }
