@@ -8,6 +8,7 @@ import ./numbered { Numbered }
 import ./progress
 import ./shared
 import ./shell { Lost }
+import ./workshop/trial
 import ./workshop/workshop
 
 // The generator is about four times as fast in Wasm.

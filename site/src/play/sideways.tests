@@ -137,3 +137,28 @@ test "the way back from a lost cellar fits, and so does every other control" {
   expect_to_fit(tab, essentials + others)
   expect_whole_status(tab)
 }
+
+test "a trial fits from its start to its win, and so does the way back" {
+  set_time_limit(2m)
+  tab = open_tab("/workshop")
+  tab.set_reduced_motion(true)
+  tab.type("Height", each("4", "10"))
+  tab.click("Try it")
+  controls: List<Text> = [
+    css("#board"),
+    css(".message p"),
+    css("#moves"),
+    "Undo",
+    "Redo",
+    "Restart",
+    "Move left",
+    "Back to the workshop",
+  ]
+
+  expect_to_fit(tab, controls)
+  expect not tab.overflows_horizontally(css(".tools + .tools"))
+  play(tab, "LLULLLDRRRRR")
+  expect_to_fit(tab, controls + [css(".victory")])
+  tab.resize(340, 640)
+  expect not tab.overflows_horizontally(css("html"))
+}

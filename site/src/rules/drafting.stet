@@ -1,4 +1,5 @@
 // The changes that the workshop makes to a plan, and its report on the result.
+import ./cellar { Cellar }
 import ./grid { Square }
 import ./plan { Mark, Plan }
 import ./puzzle { Proposal, is_solvable, solves }
@@ -21,6 +22,12 @@ pub fn resize(edit plan: Plan, width: Size, height: Size) {
     height,
     y => List.filled_by(width, x => plan.rows.get(y)?.get(x) else Mark.stone),
   )
+}
+
+// Any plan with a porter and a bay can be tried. One with no bay would start solved.
+pub fn trial_start(plan: Plan) -> Cellar? {
+  cellar = try plan.cellar()
+  if cellar.is_solved() { none } else { cellar }
 }
 
 pub type Report = no_porter | no_bay | too_little_ice | impossible | too_open | sound(Proposal)

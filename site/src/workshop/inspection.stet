@@ -1,7 +1,7 @@
 // Has the solver look at the plan after each change, and offers its link once it can be solved.
 import browser
 import ../background
-import ../rules/drafting { Report, inspect }
+import ../rules/drafting { Report, inspect, trial_start }
 import ../rules/plan { Plan }
 import ../shared { link_to }
 
@@ -20,7 +20,7 @@ fn describe(report: Report) -> Text {
   }
 }
 
-pub view Inspection(plan: Plan) {
+pub view Inspection(plan: Plan, on.try) {
   var report: Report? = none
   var copy_label = ""
 
@@ -41,13 +41,16 @@ pub view Inspection(plan: Plan) {
     @copy_label = if is_copied { "Copied" } else { "Couldn't copy" }
   }
 
-  <div class="message">
-    <p id="report" role="status">
-      if @report is some(report) { {describe(report)} } else { "The foreman is trying it…" }
-    </p>
-    if @report is some(:sound(proposal)) {
-      <a class="button primary" href={link_to(proposal)}>"Play it"</a>
-      <button on.click={copy_link(link_to(proposal))}>{@copy_label}</button>
-    }
+  <div class="inspection">
+    <div class="message">
+      <p id="report" role="status">
+        if @report is some(report) { {describe(report)} } else { "The foreman is trying it…" }
+      </p>
+      if @report is some(:sound(proposal)) {
+        <a class="button primary" href={link_to(proposal)}>"Play it"</a>
+        <button on.click={copy_link(link_to(proposal))}>{@copy_label}</button>
+      }
+    </div>
+    if trial_start(plan) is not none { <button class="try" on.click={on.try()}>"Try it"</button> }
   </div>
 }

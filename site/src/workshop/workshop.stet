@@ -8,6 +8,7 @@ import ./draft_list { DraftList }
 import ./drawing_board { make }
 import ./inspection { Inspection }
 import ./sketch { Sketch }
+import ./trial { try_draft }
 
 const min_side = 3
 
@@ -23,7 +24,7 @@ view Workshop() at "/workshop" {
       <Heading above="The workshop" name="Build a cellar for a friend"/>
       <div class="scene">
         <Sketch plan={@plan} on.choose={make(:paint(value, @brush))}/>
-        <Inspection plan={@plan}/>
+        <Inspection plan={@plan} on.try={try_draft(drawing_board.open.id)}/>
       </div>
       <aside>
         <span class="muted">
