@@ -12,7 +12,7 @@ fn against_par(moves: Int, par: Int) -> Text {
   if moves == par { "Right on par." } else { "You beat par by {par - moves}." }
 }
 
-pub view Receipt(remark: Str = "", stars: Int? = none, children: view()) {
+pub view Receipt(remark: Str, stars: Int? = none, children: view()) {
   <section class="victory" aria-label="Result">
     if stars is some(earned) { <div class="award"><Stars earned={earned}/></div> }
     <div>

@@ -1,5 +1,6 @@
 // The workshop's drafts, and the steps by which they change.
 import json { Json }
+import ./grid { Direction, parse_moves }
 import ./plan { Plan }
 import ./water { DryingTime }
 
@@ -20,8 +21,15 @@ pub fn Drawing.parsed(self) -> Plan {
   Plan.parse(@plan, @drying_time) else panic("a drawing can't be read")
 }
 
-pub data Draft { key id: Int, drawing: Drawing }
+// Moves as their letters. A draft that has no solution has none.
+pub type Letters = Text where parse_moves(it) is not none
+
+pub data Draft { key id: Int, drawing: Drawing, solution: Letters = "" }
 pub Draft is Json
+
+pub fn Draft.moves(self) -> List<Direction> {
+  parse_moves(@solution) else panic("a solution can't be read")
+}
 
 // Ids go up and aren't used again, so no tab can take a new draft for one that was deleted.
 pub type Drafts { pub readonly all: List<Draft>, pub readonly next_id: Int }
@@ -42,7 +50,7 @@ pub fn Drafts.get(self, id: Int) -> Draft? { @all.first_where(draft => draft.id 
 // A change at one place in the list. It holds only what's new, so that a thousand are quick to
 // save.
 pub data Step { at: Int, change: Change }
-pub type Change = redraw(Drawing) | insert(Draft) | remove | replace(Draft)
+pub type Change = redraw(Drawing) | solve(Letters) | insert(Draft) | remove | replace(Draft)
 pub Step is Json
 
 pub fn Drafts.adding(self, take drawing: Drawing) -> Step {
@@ -79,6 +87,7 @@ pub spec fn changed(all: [Draft], step: Step) -> [Draft] {
   (before, rest) = (all[..step.at], all[step.at..])
   match step.change {
     :redraw(drawing) => before + [Draft { ..rest[0], drawing }] + rest[1..]
+    :solve(solution) => before + [Draft { ..rest[0], solution }] + rest[1..]
     :insert(draft) => before + [draft] + rest
     :remove => before + rest[1..]
     :replace(draft) => before + [draft] + rest[1..]
@@ -100,6 +109,7 @@ pub fn Drafts.apply(edit self, step: Step) -> Step {
   if step.change is :insert(draft) | :replace(draft) { @next_id = max(@next_id, draft.id + 1) }
   back: Change = match step.change {
     :redraw(drawing) => :redraw(replace(edit @all[at].drawing, drawing))
+    :solve(solution) => :solve(replace(edit @all[at].solution, solution))
     :insert(draft) => {
       @all.insert(at, draft)
       :remove

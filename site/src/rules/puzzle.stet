@@ -66,24 +66,25 @@ pub fn issue(take start: Cellar, solution: [Direction]) -> Puzzle? {
   if start.is_solved() { return none }
   end = try replay(start, solution)
   if not end.is_solved() { return none }
-  Puzzle { start, solution: solution[..moves_to_win(solution, start)] }
+  Puzzle { start, solution: solution[..try moves_to_win(solution, start)] }
 }
 
-fn moves_to_win(solution: [Direction], start: Cellar) -> Int {
-  proved require solves(solution, start)
-  claim 0 <= result <= solution.size and solves(solution[..result], start)
-  claim every made in 0..result { not solves(solution[..made], start) }
+// How many of the moves it takes to fill the last bay. This is none if they run out first, or one
+// is refused on the way.
+pub fn moves_to_win(moves: [Direction], start: Cellar) -> Int? {
+  claim if result is some(count) { 0 <= count <= moves.size and solves(moves[..count], start) }
+  claim every made in 0..(result else moves.size + 1) { not solves(moves[..made], start) }
 
   var cellar = start
-  for made, direction in solution {
-    invariant identical(some(cellar), reached(start, solution[..made]))
-    invariant every fewer in 0..made { not solves(solution[..fewer], start) }
+  for made, direction in moves {
+    invariant identical(some(cellar), reached(start, moves[..made]))
+    invariant every fewer in 0..made { not solves(moves[..fewer], start) }
 
     if cellar.is_solved() { return made }
-    cellar.move(direction) catch _ { panic("one of a solution's moves was refused") }
+    cellar.move(direction) catch _ { return none }
   }
 
-  solution.size
+  if cellar.is_solved() { moves.size } else { none }
 }
 
 // A cellar and a supposed solution, which nothing has checked yet.

@@ -2,8 +2,9 @@
 import storage
 import ../rules/drafting
 import ../rules/drafts { Drafts, Drawing, Step, empty_room, sample }
-import ../rules/grid { Square }
+import ../rules/grid { Direction, Square, spell }
 import ../rules/history { History }
+import ../rules/own_solution { is_worth_keeping }
 import ../rules/plan { Mark }
 import ../rules/water { DryingTime }
 import ./only_draft
@@ -41,6 +42,15 @@ pub fn make(change: Edit) {
   }
 
   take_step(Step { at, change: :redraw(Drawing.of(next)) })
+}
+
+pub fn finish_trial(id: Int, moves: [Direction]) {
+  resume()
+  at = locate(id) else return
+  draft = @drafts.all[at]
+  if is_worth_keeping(moves, draft.moves(), draft.drawing.parsed()) {
+    take_step(Step { at, change: :solve(spell(moves)) })
+  }
 }
 
 pub fn start_new() {

@@ -1,10 +1,18 @@
 // What the workshop's tests share.
 import test_tabs { BrowserTab, becomes_true, css }
-import ../reading { text_of }
+import ../reading { play, text_of }
 
 pub fn verdict(tab: BrowserTab) -> Text {
   expect becomes_true(30s, () => text_of(tab, "#report") != "The foreman is trying it…")
   text_of(tab, "#report")
+}
+
+pub fn own_solution(tab: BrowserTab) -> Text { text_of(tab, "#own-solution") }
+
+pub fn try_with(tab: BrowserTab, letters: Str) {
+  tab.click("Try it")
+  play(tab, letters)
+  tab.click("Back to the workshop")
 }
 
 pub fn put(tab: BrowserTab, brush: Str, column: Int, row: Int) {

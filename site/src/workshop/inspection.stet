@@ -2,7 +2,8 @@
 import browser
 import ../background
 import ../rules/drafting { Report, inspect, trial_start }
-import ../rules/plan { Plan }
+import ../rules/drafts { Draft }
+import ../rules/own_solution { moves_taken }
 import ../shared { link_to }
 
 // The inspection waits this long, in case the next change is on its way.
@@ -20,17 +21,26 @@ fn describe(report: Report) -> Text {
   }
 }
 
-pub view Inspection(plan: Plan, on.try) {
+// This is empty if the draft has no solution of its maker's.
+pub fn standing(draft: Draft) -> Text {
+  if draft.solution.is_empty() { return "" }
+  count =
+    moves_taken(draft.moves(), draft.drawing.parsed()) else return "Your solution no longer works."
+  "Your solution takes {count.with_noun("move", "moves")}."
+}
+
+pub view Inspection(draft: Draft, on.try) {
+  live plan = draft.drawing.parsed()
   var report: Report? = none
   var copy_label = ""
 
   task look_over {
-    restart on plan
+    restart on @plan
 
     @report = none
     @copy_label = "Copy link"
     await sleep(pause)
-    current = copy plan
+    current = copy @plan
     @report = await background.run(() => inspect(current))
   }
 
@@ -46,11 +56,12 @@ pub view Inspection(plan: Plan, on.try) {
       <p id="report" role="status">
         if @report is some(report) { {describe(report)} } else { "The foreman is trying it…" }
       </p>
+      if not draft.solution.is_empty() { <p id="own-solution" role="status">{standing(draft)}</p> }
       if @report is some(:sound(proposal)) {
         <a class="button primary" href={link_to(proposal)}>"Play it"</a>
         <button on.click={copy_link(link_to(proposal))}>{@copy_label}</button>
       }
     </div>
-    if trial_start(plan) is not none { <button class="try" on.click={on.try()}>"Try it"</button> }
+    if trial_start(@plan) is not none { <button class="try" on.click={on.try()}>"Try it"</button> }
   </div>
 }

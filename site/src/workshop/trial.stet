@@ -7,6 +7,7 @@ import ../play/victory { Receipt }
 import ../rules/cellar { Cellar }
 import ../rules/drafting { trial_start }
 import ./drawing_board
+import ./inspection { standing }
 
 // Which draft is tried isn't in the address, so a trial can't be sent to anyone.
 var chosen_id: Int? = none
@@ -18,18 +19,19 @@ pub fn try_draft(id: Int) {
 
 view TrialScreen() at "/workshop/trial" {
   // This is a var so that another tab's edits don't change a cellar that's being played.
-  var tried = drawing_board.drafts.all.first_where(draft => draft.id == @chosen_id)
+  var tried = if @chosen_id is some(id) { drawing_board.drafts.get(id) } else { none }
   live start = if @tried is some(draft) { trial_start(draft.drawing.parsed()) } else { none }
 
   task leave {
     if @start is none { router.replace("/workshop") }
   }
 
-  if @start is some(start) { <Trial start={start}/> }
+  if @tried is some(draft) and @start is some(start) { <Trial id={draft.id} start={start}/> }
 }
 
-view Trial(start: Cellar) {
-  live game = session(start, [])
+view Trial(id: Int, start: Cellar) {
+  live game = session(start, [], on.solve: drawing_board.finish_trial(id, value))
+  live draft = drawing_board.drafts.get(id)
 
   <Bench
     game={@game}
@@ -42,6 +44,10 @@ view Trial(start: Cellar) {
         <Icon name={icons.hammer}/>"Back to the workshop"
       </button>
     }
-    view result() { <Receipt/> }
+    view result() {
+      <Receipt
+        remark={@draft.map(it => standing(it)) else "This draft was deleted in another tab."}
+      />
+    }
   </Bench>
 }

@@ -24,7 +24,7 @@ view Workshop() at "/workshop" {
       <Heading above="The workshop" name="Build a cellar for a friend"/>
       <div class="scene">
         <Sketch plan={@plan} on.choose={make(:paint(value, @brush))}/>
-        <Inspection plan={@plan} on.try={try_draft(drawing_board.open.id)}/>
+        <Inspection draft={drawing_board.open} on.try={try_draft(drawing_board.open.id)}/>
       </div>
       <aside>
         <span class="muted">

@@ -1,0 +1,38 @@
+// What the maker's own solution is worth, on a plan that may have changed since it was played.
+import ./drafting { trial_start }
+import ./grid { Direction }
+import ./plan { Plan }
+import ./puzzle { moves_to_win, solves }
+
+// Whether the plan has a bay to fill, and these first moves of the solution leave them all filled.
+spec fn wins_in(count: Int, solution: [Direction], plan: Plan) -> Bool {
+  0 <= count <= solution.size
+    and plan.cellar() is some(start)
+    and not start.is_solved()
+    and solves(solution[..count], start)
+}
+
+// This is none unless the solution fills the last bay before any move is refused.
+pub fn moves_taken(solution: [Direction], plan: Plan) -> Int? {
+  claim if result is some(count) { wins_in(count, solution, plan) }
+  claim every count in 0..=solution.size {
+    if wins_in(count, solution, plan) { result is some(fewest) and fewest <= count }
+  }
+
+  moves_to_win(solution, try trial_start(plan))
+}
+
+// Whether a finished trial's moves take the place of the solution that a draft has.
+pub fn is_worth_keeping(moves: [Direction], kept: [Direction], plan: Plan) -> Bool {
+  claim if moves_taken(moves, plan) == moves.size {
+    result == not (moves_taken(kept, plan) is some(count) and count <= moves.size)
+  }
+
+  // No trial costs a draft its working solution, even if another tab has redrawn it meanwhile.
+  claim if result and moves_taken(kept, plan) is some(before) {
+    moves_taken(moves, plan) is some(after) and after < before
+  }
+
+  to_beat = moves_taken(kept, plan) else return true
+  moves_taken(moves, plan) is some(count) and count < to_beat
+}

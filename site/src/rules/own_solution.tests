@@ -1,0 +1,19 @@
+import ./helpers { moves_of, plan_of }
+
+fn taken(letters: Str, plan: Str) -> Int? { moves_taken(moves_of(letters), plan_of(plan)) }
+
+test "a solution counts as far as the last bay, whatever would come after" {
+  expect taken(each("RR", "RRLL", "RRR", "RRU"), "@3.a") == 2
+}
+
+test "it doesn't work if it stops short, or a move is refused on the way" {
+  expect taken(each("", "R", "URR", "RUR"), "@3.a") is none
+}
+
+test "nor does it with no porter or no bay" { expect taken("RR", each(".3.a", "@3..")) is none }
+
+test "a trial is kept unless the draft has a working solution that takes no more moves" {
+  (kept, is_kept) =
+    each(("", true), ("RUR", true), ("RLRLRR", true), ("RLRR", false), ("RRLLL", false))
+  expect is_worth_keeping(moves_of("LRRR"), moves_of(kept), plan_of(".@3.a")) == is_kept
+}
