@@ -27,6 +27,7 @@ view Shared(plan: Text = "", drying: Int = 0, solution: Text = "") at "/shared" 
       name="A handmade cellar"
       tip="Its solution has been replayed, so it can be done."
       saved_as="{plan} {drying}"
+      solver="maker"
     >
       <a class="button primary" href="/cellars" autofocus>"More cellars"</a>
     </Play>

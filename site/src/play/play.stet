@@ -9,9 +9,9 @@ import ./replay { Replay }
 import ./session { session }
 import ./victory { Victory }
 
-// The best result and any unfinished attempt are kept under `saved_as`. The children are the ways
-// to go on after a win.
-pub view Play(puzzle: Puzzle, place: Str, name: Str, tip: Str, saved_as: Str, children: view()) {
+// The best result and any unfinished attempt are kept under `saved_as`. `solver` is whose solution
+// it is. The children are the ways to go on after a win.
+pub view Play(puzzle: Puzzle, place: Str, name: Str, tip: Str, saved_as: Str, solver: Str = "foreman", children: view()) {
   var saved_moves = progress.unfinished(saved_as)
   live game = session(puzzle.start, @saved_moves, on.solve: progress.record(saved_as, value.size))
   live best = progress.best(saved_as)
@@ -49,7 +49,7 @@ pub view Play(puzzle: Puzzle, place: Str, name: Str, tip: Str, saved_as: Str, ch
       <Victory moves={@game.attempt.moves.size} par={puzzle.par()}>children()</Victory>
     }
     if @is_watching {
-      <Replay puzzle={puzzle} on.close={@is_watching = false}/>
+      <Replay puzzle={puzzle} solver={solver} on.close={@is_watching = false}/>
     }
   </Bench>
 }

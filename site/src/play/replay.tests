@@ -7,6 +7,7 @@ test "the solution plays to its end, and leaves the player's attempt and score a
   tab = open_tab("/")
   play(tab, "D")
   tab.click("Solution")
+  expect text_of(tab, "dialog h2") == "The foreman's solution"
   play(tab, "R")
   wait(10s)
   expect text_of(tab, ".position") == "6 of 6" and text_of(tab, "#replay .delivered") == "2"

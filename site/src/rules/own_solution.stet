@@ -1,8 +1,8 @@
 // What the maker's own solution is worth, on a plan that may have changed since it was played.
-import ./drafting { trial_start }
+import ./drafting { Report, trial_start }
 import ./grid { Direction }
 import ./plan { Plan }
-import ./puzzle { moves_to_win, solves }
+import ./puzzle { Proposal, moves_to_win, solves }
 
 // Whether the plan has a bay to fill, and these first moves of the solution leave them all filled.
 spec fn wins_in(count: Int, solution: [Direction], plan: Plan) -> Bool {
@@ -35,4 +35,23 @@ pub fn is_worth_keeping(moves: [Direction], kept: [Direction], plan: Plan) -> Bo
 
   to_beat = moves_taken(kept, plan) else return true
   moves_taken(moves, plan) is some(count) and count < to_beat
+}
+
+// What a link would carry: the foreman's solution if he has one, and otherwise the maker's.
+pub fn offer(report: Report, own: [Direction], plan: Plan) -> Proposal? {
+  claim match report {
+    :sound(found) =>
+      if found.plan == plan and found.issued() is not none {
+        result is some(offered) and found.solution.starts_with(offered.solution)
+      }
+    else =>
+      (result is none) == (moves_taken(own, plan) is none)
+        and if result is some(offered) { own.starts_with(offered.solution) }
+  }
+
+  // Whatever is offered can be issued, and as this plan, even if the report is about another.
+  claim if result is some(offered) { offered.plan == plan and offered.issued() is not none }
+
+  solution = if report is :sound(found) { found.solution[..] } else { own }
+  Proposal { plan, solution: solution[..try moves_taken(solution, plan)] }
 }

@@ -1,5 +1,5 @@
 // What the workshop's tests share.
-import test_tabs { BrowserTab, becomes_true, css }
+import test_tabs { BrowserTab, becomes_true, css, open_tab }
 import ../reading { play, text_of }
 
 pub fn verdict(tab: BrowserTab) -> Text {
@@ -65,3 +65,11 @@ pub fn listed(tab: BrowserTab) -> List<Text> {
 
 // A draft's button in the list, counting from 1.
 pub fn entry(place: Int) -> Text { css(".drafts li:nth-child({place}) button") }
+
+// Copies the workshop's link, and opens it in another browser.
+pub fn send_link(tab: BrowserTab) -> BrowserTab {
+  _ = verdict(tab)
+  tab.click("Copy link")
+  (_, some(query)) = (tab.copied() else "").cut_text("/shared?") else panic("no link was copied")
+  open_tab("/shared?{query}", browser: "phone")
+}

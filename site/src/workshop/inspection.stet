@@ -1,21 +1,23 @@
-// Has the solver look at the plan after each change, and offers its link once it can be solved.
+// Has the foreman look at the plan after each change, and offers its link once he or its
+// maker has solved it.
 import browser
 import ../background
 import ../rules/drafting { Report, inspect, trial_start }
 import ../rules/drafts { Draft }
-import ../rules/own_solution { moves_taken }
+import ../rules/own_solution { moves_taken, offer }
 import ../shared { link_to }
 
 // The inspection waits this long, in case the next change is on its way.
 const pause = 250ms
 
-fn describe(report: Report) -> Text {
+fn describe(report: Report, has_link: Bool) -> Text {
   match report {
     :no_porter => "Put the porter somewhere."
     :no_bay => "Mark at least one bay."
     :too_little_ice => "Each bay needs a block of its own, at least one size larger."
     :impossible => "The foreman has tried everything, and it can't be done."
-    :too_open => "There's too much here for the foreman to try. Use less ice, or more walls."
+    :too_open if has_link => "There's too much here for the foreman to try."
+    :too_open => "There's too much here for the foreman to try. Try it yourself, or use less ice or more walls."
     :sound(proposal) =>
       "The foreman solved it in {proposal.solution.size.with_noun("move", "moves")}."
   }
@@ -32,16 +34,23 @@ pub fn standing(draft: Draft) -> Text {
 pub view Inspection(draft: Draft, on.try) {
   live plan = draft.drawing.parsed()
   var report: Report? = none
+  live offered = if @report is some(report) { offer(report, draft.moves(), @plan) } else { none }
+  live link = @offered.map(proposal => link_to(proposal))
   var copy_label = ""
 
   task look_over {
     restart on @plan
 
     @report = none
-    @copy_label = "Copy link"
     await sleep(pause)
     current = copy @plan
     @report = await background.run(() => inspect(current))
+  }
+
+  task forget_copy {
+    restart on @link
+
+    @copy_label = "Copy link"
   }
 
   action copy_link(link: Href) {
@@ -54,12 +63,16 @@ pub view Inspection(draft: Draft, on.try) {
   <div class="inspection">
     <div class="message">
       <p id="report" role="status">
-        if @report is some(report) { {describe(report)} } else { "The foreman is trying it…" }
+        if @report is some(report) {
+          {describe(report, @offered is not none)}
+        } else {
+          "The foreman is trying it…"
+        }
       </p>
       if not draft.solution.is_empty() { <p id="own-solution" role="status">{standing(draft)}</p> }
-      if @report is some(:sound(proposal)) {
-        <a class="button primary" href={link_to(proposal)}>"Play it"</a>
-        <button on.click={copy_link(link_to(proposal))}>{@copy_label}</button>
+      if @link is some(link) {
+        <a class="button primary" href={link}>"Play it"</a>
+        <button on.click={copy_link(link)}>{@copy_label}</button>
       }
     </div>
     if trial_start(@plan) is not none { <button class="try" on.click={on.try()}>"Try it"</button> }

@@ -1,6 +1,6 @@
 import test_tabs { BrowserTab, css, open_tab }
 import ../reading { drawn, play }
-import ./helpers { marks, put, sample, sample_plan, store_old_draft, verdict }
+import ./helpers { marks, put, sample, sample_plan, send_link, store_old_draft, verdict }
 
 with test_tabs
 
@@ -17,11 +17,8 @@ test "a cellar is built from nothing, and a friend plays it from its link" {
   put(tab, "Spill", 3, 1)
   tab.type("Trails last", "3")
   expect verdict(tab) == "The foreman solved it in 1 move."
-  tab.click("Copy link")
+  friend = send_link(tab)
   expect tab.is_visible("Copied")
-
-  (_, some(query)) = (tab.copied() else "").cut_text("/shared?") else panic("no link was copied")
-  friend = open_tab("/shared?{query}", browser: "phone")
   expect drawn(friend, "countdown") == ["2,0 3"] and drawn(friend, "bay") == ["3,0 2"]
   play(friend, "R")
   expect friend.is_visible("Right on par.")
