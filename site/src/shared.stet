@@ -2,13 +2,21 @@
 // isn't opened unless that replays.
 import ./play/play { Play }
 import ./rules/grid { parse_moves, spell }
+import ./rules/names { tidy_name }
 import ./rules/plan { Plan }
 import ./rules/puzzle { Proposal }
 import ./rules/water { DryingTime }
 import ./shell { Heading, Shell }
 
-pub fn link_to(proposal: Proposal) -> Href {
-  "/shared?plan={proposal.plan.text()}&drying={proposal.plan.drying_time}&solution={spell(proposal.solution)}"
+pub fn link_to(proposal: Proposal, name: Str = "") -> Href {
+  (plan, drying) = (proposal.plan.text(), proposal.plan.drying_time)
+  solution = spell(proposal.solution)
+  if name.is_empty() {
+    return "/shared?plan={plan}&drying={drying}&solution={solution}"
+  }
+
+  // The name isn't last, since an app that shows a link may leave off a last "?" or ".".
+  "/shared?plan={plan}&drying={drying}&name={name}&solution={solution}"
 }
 
 fn read_link(plan: Str, drying: Int, solution: Str) -> Proposal? {
@@ -18,13 +26,15 @@ fn read_link(plan: Str, drying: Int, solution: Str) -> Proposal? {
   }
 }
 
-view Shared(plan: Text = "", drying: Int = 0, solution: Text = "") at "/shared" {
+view Shared(plan: Text = "", drying: Int = 0, solution: Text = "", name: Text = "") at "/shared" {
+  live given_name = tidy_name(name)
+
   if read_link(plan, drying, solution)?.issued() is some(puzzle) {
     <Play
       key="{plan} {drying} {solution}"
       puzzle={puzzle}
       place="From the workshop"
-      name="A handmade cellar"
+      name={if @given_name.is_empty() { "A handmade cellar" } else { @given_name }}
       tip="Its solution has been replayed, so it can be done."
       saved_as="{plan} {drying}"
       solver="maker"

@@ -10,7 +10,7 @@ nav a:hover { background: #ffffff12; color: var(--paper) }
 
 hgroup { display: block; margin: 1rem 0 0.7rem }
 hgroup p { margin: 0; color: var(--amber); font-size: 0.78rem; font-weight: 600; letter-spacing: 0.1em; text-transform: uppercase }
-h1 { margin: 0; font-size: 2rem; line-height: 1.15 }
+h1 { margin: 0; font-size: 2rem; line-height: 1.15; white-space: pre-wrap; overflow-wrap: anywhere }
 
 @media (max-width: 52rem), (35rem <= width <= 60rem) and (height <= 30rem) {
   .frame { padding: 0 0.7rem 1rem }

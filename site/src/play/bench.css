@@ -24,7 +24,7 @@
 
   .bench > :global(hgroup) { grid-area: heading; margin: 0 }
   .bench > :global(hgroup p) { font-size: 0.68rem; line-height: 1.2 }
-  .bench > :global(hgroup h1) { font-size: 1.15rem }
+  .bench > :global(hgroup h1) { overflow: hidden; font-size: 1.15rem; white-space: nowrap; text-overflow: ellipsis }
 
   /* A long hint may push the arrow buttons out of the window, but not the tools. */
   .scene > :global(.message) {

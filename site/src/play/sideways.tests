@@ -162,3 +162,12 @@ test "a trial fits from its start to its win, and so does the way back" {
   tab.resize(340, 640)
   expect not tab.overflows_horizontally(css("html"))
 }
+
+test "so does a cellar with the widest or the tallest name" {
+  set_time_limit(2m)
+  name = each("W".repeat(40), "a%0A".repeat(20))
+  tab = open_tab(link(["@3.a", ".2a.", ".2a."], "RRLLDRLDR") + "&name={name}")
+  expect_to_fit_throughout(tab, "RRLLDRLDR", 32.0)
+  tab.resize(340, 640)
+  expect not tab.overflows_horizontally(css("html"))
+}

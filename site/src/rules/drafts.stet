@@ -24,8 +24,10 @@ pub fn Drawing.parsed(self) -> Plan {
 // Moves as their letters. A draft that has no solution has none.
 pub type Letters = Text where parse_moves(it) is not none
 
-pub data Draft { key id: Int, drawing: Drawing, solution: Letters = "" }
+pub data Draft { key id: Int, drawing: Drawing, solution: Letters = "", name: Text = "" }
 pub Draft is Json
+
+pub fn Draft.title(self) -> Str { if @name.is_empty() { "Untitled" } else { @name } }
 
 pub fn Draft.moves(self) -> List<Direction> {
   parse_moves(@solution) else panic("a solution can't be read")
@@ -50,7 +52,7 @@ pub fn Drafts.get(self, id: Int) -> Draft? { @all.first_where(draft => draft.id 
 // A change at one place in the list. It holds only what's new, so that a thousand are quick to
 // save.
 pub data Step { at: Int, change: Change }
-pub type Change = redraw(Drawing) | solve(Letters) | insert(Draft) | remove | replace(Draft)
+pub type Change = redraw(Drawing) | solve(Letters) | rename(Text) | insert(Draft) | remove | replace(Draft)
 pub Step is Json
 
 pub fn Drafts.adding(self, take drawing: Drawing) -> Step {
@@ -88,6 +90,7 @@ pub spec fn changed(all: [Draft], step: Step) -> [Draft] {
   match step.change {
     :redraw(drawing) => before + [Draft { ..rest[0], drawing }] + rest[1..]
     :solve(solution) => before + [Draft { ..rest[0], solution }] + rest[1..]
+    :rename(name) => before + [Draft { ..rest[0], name }] + rest[1..]
     :insert(draft) => before + [draft] + rest
     :remove => before + rest[1..]
     :replace(draft) => before + [draft] + rest[1..]
@@ -110,6 +113,7 @@ pub fn Drafts.apply(edit self, step: Step) -> Step {
   back: Change = match step.change {
     :redraw(drawing) => :redraw(replace(edit @all[at].drawing, drawing))
     :solve(solution) => :solve(replace(edit @all[at].solution, solution))
+    :rename(name) => :rename(replace(edit @all[at].name, name))
     :insert(draft) => {
       @all.insert(at, draft)
       :remove

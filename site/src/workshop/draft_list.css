@@ -1,4 +1,4 @@
-.drafts { display: grid; gap: 0.4rem; padding-top: 0.8rem; border-top: 1px solid var(--edge) }
+.drafts { display: grid; grid-template-columns: minmax(0, 1fr); gap: 0.4rem; padding-top: 0.8rem; border-top: 1px solid var(--edge) }
 .actions { display: grid; grid-template-columns: 1fr 1fr; gap: 0.4rem }
 ul { display: grid; gap: 0.4rem; margin: 0; padding: 0; list-style: none }
 li { margin: 0 }
@@ -18,3 +18,4 @@ li button {
 
 li button[aria-current] { border-color: var(--amber); color: var(--amber) }
 li :global(svg) { width: 100%; height: 36px }
+span { white-space: pre-wrap; overflow-wrap: anywhere }

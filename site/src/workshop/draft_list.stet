@@ -6,6 +6,18 @@ import ./drawing_board
 
 pub view DraftList() {
   <section class="drafts" aria-label="Your drafts">
+    <label>
+      "Name"
+      <input
+        key={drawing_board.open.id}
+        placeholder="Untitled"
+        autocomplete="off"
+        value={drawing_board.typed_name}
+        on.input={drawing_board.type_name(value)}
+        on.change={drawing_board.finish_name()}
+        on.blur={drawing_board.finish_name()}
+      />
+    </label>
     <div class="actions">
       <button on.click={drawing_board.start_new()}><Icon name={icons.plus}/>"New draft"</button>
       <button on.click={drawing_board.delete()}><Icon name={icons.trash_2}/>"Delete draft"</button>
@@ -22,7 +34,7 @@ view Entry(draft: Draft, is_open: Bool) {
   <li>
     <button aria-current={if is_open { "true" }} on.click={drawing_board.show(draft.id)}>
       <Thumbnail plan={draft.drawing.parsed()} height={36}/>
-      <span>"Untitled"</span>
+      <span>{draft.title()}</span>
     </button>
   </li>
 }

@@ -4,6 +4,7 @@ import ../rules/drafting
 import ../rules/drafts { Drafts, Drawing, Step, empty_room, sample }
 import ../rules/grid { Direction, Square, spell }
 import ../rules/history { History }
+import ../rules/names { tidy_name }
 import ../rules/own_solution { is_worth_keeping }
 import ../rules/plan { Mark }
 import ../rules/water { DryingTime }
@@ -22,8 +23,12 @@ var history = History { drafts: @drafts }
 // This is none until this tab has been to the workshop.
 var open_id: Int? = none
 
+// What has been typed of a name so far, and the history from before its first key.
+var renaming: (Text, History)? = none
+
 pub live open = @drafts.all.first_where(draft => draft.id == @open_id) else @drafts.all[0]
 pub live plan = @open.drawing.parsed()
+pub live typed_name = if @renaming is some((typed, _)) { typed } else { @open.name }
 pub live can_undo = not @history.earlier.is_empty()
 pub live can_redo = not @history.later.is_empty()
 
@@ -44,6 +49,17 @@ pub fn make(change: Edit) {
   take_step(Step { at, change: :redraw(Drawing.of(next)) })
 }
 
+// Each key is saved, but in place of the one before, so that a whole rename is one step.
+pub fn type_name(typed: Str) {
+  at = locate(@open.id) else return
+  if @renaming is some((_, earlier)) { @history = earlier }
+  before = copy @history
+  take_step(Step { at, change: :rename(tidy_name(typed)) })
+  @renaming = (typed, before)
+}
+
+pub fn finish_name() { @renaming = none }
+
 pub fn finish_trial(id: Int, moves: [Direction]) {
   resume()
   at = locate(id) else return
@@ -63,6 +79,7 @@ pub fn delete() {
 }
 
 pub fn show(id: Int) {
+  finish_name()
   @open_id = id
   _ = Storage.set(:local, open_key, "{id}")
 }
@@ -80,6 +97,7 @@ pub fn redo() {
 // Takes up where the workshop was left, in this tab if it has been there, and otherwise in any.
 pub fn resume() {
   catch_up()
+  finish_name()
   if @open_id is none { @open_id = Storage.get(:local, open_key)?.to_int() else @open.id }
 
   // If this tab has a history already, it may reach farther than the browser had room for.
@@ -93,7 +111,10 @@ fn catch_up() {
   if @history.drafts != @drafts { drop_history() }
 }
 
-fn drop_history() { @history = History { drafts: @drafts } }
+fn drop_history() {
+  finish_name()
+  @history = History { drafts: @drafts }
+}
 
 // Where a draft is in the newest list, or none if another tab has deleted it.
 fn locate(id: Int) -> Int? {

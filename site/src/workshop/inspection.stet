@@ -35,7 +35,7 @@ pub view Inspection(draft: Draft, on.try) {
   live plan = draft.drawing.parsed()
   var report: Report? = none
   live offered = if @report is some(report) { offer(report, draft.moves(), @plan) } else { none }
-  live link = @offered.map(proposal => link_to(proposal))
+  live link = @offered.map(proposal => link_to(proposal, name: draft.name))
   var copy_label = ""
 
   task look_over {

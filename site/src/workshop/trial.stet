@@ -26,17 +26,17 @@ view TrialScreen() at "/workshop/trial" {
     if @start is none { router.replace("/workshop") }
   }
 
-  if @tried is some(draft) and @start is some(start) { <Trial id={draft.id} start={start}/> }
+  if @tried is some(draft) and @start is some(start) { <Trial id={draft.id} name={draft.title()} start={start}/> }
 }
 
-view Trial(id: Int, start: Cellar) {
+view Trial(id: Int, name: Str, start: Cellar) {
   live game = session(start, [], on.solve: drawing_board.finish_trial(id, value))
   live draft = drawing_board.drafts.get(id)
 
   <Bench
     game={@game}
     place="A trial"
-    name="Your cellar"
+    name={name}
     tip="Fill every bay, and your moves can be this draft's solution."
   >
     view more_tools() {
