@@ -27,14 +27,12 @@ fn read_link(plan: Str, drying: Int, solution: Str) -> Proposal? {
 }
 
 view Shared(plan: Text = "", drying: Int = 0, solution: Text = "", name: Text = "") at "/shared" {
-  live given_name = tidy_name(name)
-
   if read_link(plan, drying, solution)?.issued() is some(puzzle) {
     <Play
       key="{plan} {drying} {solution}"
       puzzle={puzzle}
       place="From the workshop"
-      name={if @given_name.is_empty() { "A handmade cellar" } else { @given_name }}
+      name={tidy_name(name)}
       tip="Its solution has been replayed, so it can be done."
       saved_as="{plan} {drying}"
       solver="maker"

@@ -20,6 +20,8 @@
   .scene > :global(.victory) { grid-area: victory }
   aside > :global(.docket) { grid-area: docket }
   aside > :global(.pad) { grid-area: pad }
+  aside:has(> :global(button)) > :global(.pad) { grid-column-end: span 1 }
+  aside > :global(button) { grid-area: pad / help; height: 2.2rem; margin-top: 0.3rem }
   aside > :global(p) { grid-area: advice }
 
   .bench > :global(hgroup) { grid-area: heading; margin: 0 }

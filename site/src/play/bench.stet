@@ -10,8 +10,8 @@ import ./pad { Pad }
 import ./session { session }
 import ./status { Status }
 
-// `targets` go beside the count of moves, `more_tools` are the second row of buttons, and `result`
-// shows after a win.
+// `targets` go beside the count of moves, `more_tools` are the second row of buttons, `last_tool`
+// follows the arrows, and `result` shows after a win.
 pub view Bench(
   game: session,
   place: Str,
@@ -22,6 +22,7 @@ pub view Bench(
   on.hint,
   targets: view(),
   more_tools: view(),
+  last_tool: view(),
   result: view(),
   children: view(),
 ) {
@@ -63,6 +64,7 @@ pub view Bench(
         </div>
         <div class="tools">more_tools()</div>
         <Pad on.move={game.move(value)}/>
+        last_tool()
       </aside>
     </main>
     children()

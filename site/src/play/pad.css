@@ -8,5 +8,6 @@ p { margin: 0; color: var(--faded); font-size: 0.85rem; text-align: center; text
 
 @media (35rem <= width <= 60rem) and (height <= 30rem) {
   .pad { grid-template: "left up down right" 2.2rem / 1fr 1fr 1fr 1fr; gap: 0.4rem; margin: 0.3rem 0 }
+  button { padding: 0 }
   p { font-size: 0.7rem; line-height: 1.2 }
 }

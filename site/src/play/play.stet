@@ -1,7 +1,9 @@
 // The screen on which any issued cellar is played.
 import icons { Icon }
+import router
 import ../progress
 import ../rules/puzzle { Puzzle }
+import ../workshop/drawing_board
 import ./bench { Bench }
 import ./docket { Targets }
 import ./hints { hints }
@@ -9,8 +11,8 @@ import ./replay { Replay }
 import ./session { session }
 import ./victory { Victory }
 
-// The best result and any unfinished attempt are kept under `saved_as`. `solver` is whose solution
-// it is. The children are the ways to go on after a win.
+// The best result and any unfinished attempt are kept under `saved_as`. Only a linked cellar may
+// have no name. `solver` is whose solution it has. The children are the ways to go on after a win.
 pub view Play(puzzle: Puzzle, place: Str, name: Str, tip: Str, saved_as: Str, solver: Str = "foreman", children: view()) {
   var saved_moves = progress.unfinished(saved_as)
   live game = session(puzzle.start, @saved_moves, on.solve: progress.record(saved_as, value.size))
@@ -29,10 +31,15 @@ pub view Play(puzzle: Puzzle, place: Str, name: Str, tip: Str, saved_as: Str, so
     if not @game.is_solved { @foreman.ask() }
   }
 
+  fn edit_a_copy() {
+    drawing_board.start_copy(puzzle, name)
+    router.push("/workshop")
+  }
+
   <Bench
     game={@game}
     place={place}
-    name={name}
+    name={if name.is_empty() { "A handmade cellar" } else { name }}
     tip={tip}
     advice={@foreman.advice}
     is_thinking={@foreman.is_thinking}
@@ -44,6 +51,9 @@ pub view Play(puzzle: Puzzle, place: Str, name: Str, tip: Str, saved_as: Str, so
         <Icon name={icons.lightbulb}/>"Hint"
       </button>
       <button on.click={@is_watching = true}><Icon name={icons.play}/>"Solution"</button>
+    }
+    view last_tool() {
+      <button on.click={edit_a_copy()}><Icon name={icons.pencil}/>"Edit a copy"</button>
     }
     view result() {
       <Victory moves={@game.attempt.moves.size} par={puzzle.par()}>children()</Victory>

@@ -131,7 +131,8 @@ test "the way back from a lost cellar fits, and so does every other control" {
   ask_for_hint(tab)
   others: List<Text> = [
     "Go back", "Redo", "Solution", "Move up", "Move down", "Move left", "Move right", "Cellars",
-    "Daily", "Random", "Workshop", "Turn sound off", "How to play", css("h1"), css(".docket li"),
+    "Edit a copy", "Daily", "Random", "Workshop", "Turn sound off", "How to play", css("h1"),
+    css(".docket li"),
   ]
 
   expect_to_fit(tab, essentials + others)

@@ -55,10 +55,10 @@ pub data Step { at: Int, change: Change }
 pub type Change = redraw(Drawing) | solve(Letters) | rename(Text) | insert(Draft) | remove | replace(Draft)
 pub Step is Json
 
-pub fn Drafts.adding(self, take drawing: Drawing) -> Step {
+pub fn Drafts.adding(self, take drawing: Drawing, take solution: Letters = "", take name: Text = "") -> Step {
   claim @allows(result) and result.at == @all.size and result.change is :insert(_)
 
-  Step { at: @all.size, change: :insert(Draft { id: @next_id, drawing }) }
+  Step { at: @all.size, change: :insert(Draft { id: @next_id, drawing, solution, name }) }
 }
 
 // The only draft gives way to an empty one.

@@ -6,7 +6,8 @@ import ../rules/grid { Direction, Square, spell }
 import ../rules/history { History }
 import ../rules/names { tidy_name }
 import ../rules/own_solution { is_worth_keeping }
-import ../rules/plan { Mark }
+import ../rules/plan { Mark, Plan }
+import ../rules/puzzle { Puzzle }
 import ../rules/water { DryingTime }
 import ./only_draft
 import ./saved_history
@@ -72,6 +73,12 @@ pub fn finish_trial(id: Int, moves: [Direction]) {
 pub fn start_new() {
   catch_up()
   take_step(@drafts.adding(empty_room))
+}
+
+pub fn start_copy(puzzle: Puzzle, name: Str) {
+  resume()
+  drawing = Drawing.of(Plan.of(puzzle.start))
+  take_step(@drafts.adding(drawing, solution: spell(puzzle.solution), name: tidy_name(name)))
 }
 
 pub fn delete() {

@@ -73,7 +73,8 @@ view Number(label: Str, from: Int, to: Int, chosen: Int, on.choose: Int) {
   <label>
     {label}
     <select value={chosen} on.change={on.choose(value)}>
-      for number in from..=to { <option value="{number}">{number}</option> }
+      // A copy of a linked cellar may be smaller than any that can be drawn here.
+      for number in min(from, chosen)..=to { <option value="{number}">{number}</option> }
     </select>
   </label>
 }
