@@ -62,17 +62,21 @@ pub view Inspection(draft: Draft, on.try) {
 
   <div class="inspection">
     <div class="message">
-      <p id="report" role="status">
-        if @report is some(report) {
-          {describe(report, @offered is not none)}
-        } else {
-          "The foreman is trying it…"
-        }
-      </p>
-      if not draft.solution.is_empty() { <p id="own-solution" role="status">{standing(draft)}</p> }
+      <div>
+        <p id="report" role="status">
+          if @report is some(report) {
+            {describe(report, @offered is not none)}
+          } else {
+            "The foreman is trying it…"
+          }
+        </p>
+        if not draft.solution.is_empty() { <p id="own-solution" role="status">{standing(draft)}</p> }
+      </div>
       if @link is some(link) {
-        <a class="button primary" href={link}>"Play it"</a>
-        <button on.click={copy_link(link)}>{@copy_label}</button>
+        <div class="row">
+          <a class="button primary" href={link}>"Play it"</a>
+          <button on.click={copy_link(link)}>{@copy_label}</button>
+        </div>
       }
     </div>
     if trial_start(@plan) is not none { <button class="try" on.click={on.try()}>"Try it"</button> }
