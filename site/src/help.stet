@@ -31,6 +31,13 @@ pub view Help(on.close) {
         "The wrong size is stopped at the edge. The right one stays for good."
       </Lesson>
     </div>
+    <p class="making">
+      <strong>"Make your own. "</strong>
+      "Draw a draft in the Workshop, or press Edit a copy in any cellar. "
+      "Try it plays your draft, with no par or hints, and your shortest win is kept as your solution. "
+      "You get a link to send once the foreman has reported, if he solved it or your solution works. "
+      "Undo there takes back any change to any draft, even deleting it."
+    </p>
     <shortcuts.Sheet class="keys" commands={tool_keys}/>
   </Panel>
 }
