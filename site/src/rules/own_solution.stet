@@ -39,18 +39,14 @@ pub fn is_worth_keeping(moves: [Direction], kept: [Direction], plan: Plan) -> Bo
 
 // What a link would carry: the foreman's solution if he has one, and otherwise the maker's.
 pub fn offer(report: Report, own: [Direction], plan: Plan) -> Proposal? {
-  claim match report {
-    :sound(found) =>
-      if found.plan == plan and found.issued() is not none {
-        result is some(offered) and found.solution.starts_with(offered.solution)
-      }
-    else =>
-      (result is none) == (moves_taken(own, plan) is none)
-        and if result is some(offered) { own.starts_with(offered.solution) }
-  }
+  spec chosen = if report is :sound(found) { found.solution[..] } else { own }
+  claim (result is none) == (moves_taken(chosen, plan) is none)
+  claim if result is some(offered) { chosen.starts_with(offered.solution) }
 
-  // Whatever is offered can be issued, and as this plan, even if the report is about another.
-  claim if result is some(offered) { offered.plan == plan and offered.issued() is not none }
+  // What's offered is this plan, with just what `issue` asks for, even if the report is stale.
+  claim if result is some(offered) {
+    offered.plan == plan and wins_in(offered.solution.size, offered.solution, plan)
+  }
 
   solution = if report is :sound(found) { found.solution[..] } else { own }
   Proposal { plan, solution: solution[..try moves_taken(solution, plan)] }

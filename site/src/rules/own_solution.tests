@@ -1,3 +1,4 @@
+import ./drafting { inspect }
 import ./helpers { moves_of, plan_of }
 
 fn taken(letters: Str, plan: Str) -> Int? { moves_taken(moves_of(letters), plan_of(plan)) }
@@ -16,4 +17,15 @@ test "a trial is kept unless the draft has a working solution that takes no more
   (kept, is_kept) =
     each(("", true), ("RUR", true), ("RLRLRR", true), ("RLRR", false), ("RRLLL", false))
   expect is_worth_keeping(moves_of("LRRR"), moves_of(kept), plan_of(".@3.a")) == is_kept
+}
+
+test "the foreman's solution is offered if he has one, and otherwise the maker's as far as its win" {
+  plan = plan_of(".@3.a")
+  (report, expected) = each((inspect(plan), "RR"), (Report.too_open, "LRRR"))
+  offered = offer(report, moves_of("LRRRR"), plan) else panic("nothing was offered")
+  expect offered.solution == moves_of(expected) and offered.issued() is not none
+}
+
+test "nothing is offered on the strength of a report about another plan" {
+  expect offer(inspect(plan_of("@3.a")), [], plan_of("@4.a")) is none
 }

@@ -81,7 +81,14 @@ pub fn moves_to_win(moves: [Direction], start: Cellar) -> Int? {
     invariant every fewer in 0..made { not solves(moves[..fewer], start) }
 
     if cellar.is_solved() { return made }
-    cellar.move(direction) catch _ { return none }
+    cellar.move(direction) catch _ {
+      // A refused move spoils every longer run of them.
+      prove every more in made + 1..=moves.size { reached(start, moves[..more]) is none } by {
+        moves_join(start, moves[..made + 1], moves[made + 1..more])
+      }
+
+      return none
+    }
   }
 
   if cellar.is_solved() { moves.size } else { none }
