@@ -38,6 +38,15 @@ test "the workshop reopens at the draft that was last open" {
   expect marks(open_tab("/workshop")) == [wall]
 }
 
+test "coming back to a draft makes it the last one open, whatever another tab opened meanwhile" {
+  (first, second) = (three_drafts(), open_tab("/workshop"))
+  first.click("Cellars")
+  second.click(entry(1))
+  first.click("Workshop")
+  first.reload()
+  expect listed(first) == ["Untitled", "Untitled", "[Untitled]"]
+}
+
 test "deleting opens the first draft that's left, or a new one, and Undo puts each back" {
   tab = three_drafts()
   tab.click(entry(2))

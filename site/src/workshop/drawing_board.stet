@@ -15,7 +15,7 @@ import ./saved_history
 const open_key = "open draft"
 
 // Before there was a list there was this one draft, which stands in until a list has been saved.
-live older = storage.slot("draft", only_draft.Draft {})
+live older = storage.slot("draft", only_draft.Draft {}, on.outside_change: catch_up())
 live saved = storage.slot("drafts", Drafts(sample), on.outside_change: drop_history())
 
 pub live drafts = @saved.found else @older.value.listed()
@@ -104,8 +104,8 @@ pub fn redo() {
 // Takes up where the workshop was left, in this tab if it has been there, and otherwise in any.
 pub fn resume() {
   catch_up()
-  finish_name()
-  if @open_id is none { @open_id = Storage.get(:local, open_key)?.to_int() else @open.id }
+  if @open_id is none { @open_id = Storage.get(:local, open_key)?.to_int() }
+  show(@open.id)
 
   // If this tab has a history already, it may reach farther than the browser had room for.
   if @can_undo or @can_redo { return }

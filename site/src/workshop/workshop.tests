@@ -120,6 +120,15 @@ test "the only draft of an older page opens with its Undo and Redo" {
   expect seen == [3, 2, 1, 2, 3, 4, 5].map(size => "0,0 {size}") and tab.is_disabled("Redo")
 }
 
+test "until there's a list, an older page's change in another tab shows, and drops Undo" {
+  tab = open_tab("/cellars")
+  store_old_draft(tab, "2..", earlier: ["1.."])
+  tab.visit("/workshop")
+  expect tab.is_enabled("Undo")
+  store_old_draft(tab, "3..", earlier: ["2..", "1.."])
+  expect drawn(tab, "block") == ["0,0 3"] and tab.is_disabled("Undo")
+}
+
 test "a draft from before Undo was saved opens as it was, with nothing to undo" {
   tab = open_tab("/workshop")
 
