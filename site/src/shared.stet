@@ -1,5 +1,6 @@
 // The screen for a cellar that comes in a link. The link carries a solution too, and the cellar
 // isn't opened unless that replays.
+import router
 import ./play/play { Play }
 import ./rules/grid { parse_moves, spell }
 import ./rules/names { tidy_name }
@@ -8,9 +9,17 @@ import ./rules/puzzle { Proposal }
 import ./rules/water { DryingTime }
 import ./shell { Heading, Shell }
 
+// A host refuses an address that's too long. So a longer solution than this goes after a "#", which
+// the browser doesn't send.
+const max_moves_in_query = 1000
+
 pub fn link_to(proposal: Proposal, name: Str = "") -> Href {
   (plan, drying) = (proposal.plan.text(), proposal.plan.drying_time)
   solution = spell(proposal.solution)
+  if solution.size > max_moves_in_query {
+    return "/shared?plan={plan}&drying={drying}&name={name}#{solution}"
+  }
+
   if name.is_empty() {
     return "/shared?plan={plan}&drying={drying}&solution={solution}"
   }
@@ -27,9 +36,11 @@ fn read_link(plan: Str, drying: Int, solution: Str) -> Proposal? {
 }
 
 view Shared(plan: Text = "", drying: Int = 0, solution: Text = "", name: Text = "") at "/shared" {
-  if read_link(plan, drying, solution)?.issued() is some(puzzle) {
+  live letters = if solution.is_empty() { router.fragment() } else { solution }
+
+  if read_link(plan, drying, @letters)?.issued() is some(puzzle) {
     <Play
-      key="{plan} {drying} {solution}"
+      key="{plan} {drying} {@letters}"
       puzzle={puzzle}
       place="From the workshop"
       name={tidy_name(name)}

@@ -1,5 +1,6 @@
 import test_tabs { css, open_tab, wait }
 import ./reading { play, text_of }
+import ./rules/helpers { moves_of, plan_of }
 
 with test_tabs
 
@@ -58,4 +59,12 @@ test "a link is refused unless its solution replays" {
     "plan=@3..&drying=4&solution=",
   )
   expect open_tab("/shared?{query}").is_visible("This cellar can't be issued")
+}
+
+test "however long the solution, the link opens, and what's sent to the host is short" {
+  (moves, name) = (each(1000, 1002, 20_000), "🧊".repeat(40))
+  plan = plan_of(".@3.a##### " + "########## ".repeat(9))
+  link = "{link_to(Proposal { plan, solution: moves_of("LR".repeat(moves / 2 - 1) + "RR") }, name: name)}"
+  expect link.cut('#').0.size < 2000
+  expect text_of(open_tab(link), "h1, #par") == "{name} | {moves}"
 }
