@@ -9,7 +9,7 @@ A crate puzzle in a warm cellar. Every push melts a layer off a block and leaves
 
 Par earns three stars, and up to half as many moves again earns two. Your best results, your drafts and the moves in each half-played cellar stay in your browser, if it has room. A cellar that's played in two tabs keeps the moves of the one that moved last.
 
-On a phone held sideways, the controls stand beside the cellar, and playing needs no scrolling. There, an order of more than three bays scrolls in its own box, as does a hint of more than some 70 steps. The workshop still scrolls.
+On a phone held sideways, the controls stand beside the cellar, and playing needs no scrolling. There, an order of more than three bays scrolls in its own box, as does a hint of more than some 70 steps. A name that's too wide for one line ends in an ellipsis. The workshop still scrolls.
 
 The page is HTML and SVG, written in Stet. Stet's pages are experimental, and this one has only been tried in Chromium.
 
@@ -23,8 +23,8 @@ Serve site/dist at the top of a site, with index.html for any path that isn't a 
 ## The workshop
 
 - **Drafts** are listed oldest first, and the workshop reopens at the one that you last had open. A new one is an empty 7 by 4 room whose trails last 9. Deleting the open draft opens the first that's left, or a new one if none is. A copy has its cellar's starting position, size, drying time and name, and the issued solution as yours.
-- **Try it** plays any draft that has a porter and a bay, whatever the foreman says. A trial has no par, stars, Hint or Solution. It starts afresh each time, touches no best result or unfinished moves, and can't be sent to anyone.
-- **Your solution** is the moves of a finished trial, less any undone, unless the draft has one that works and takes no more moves. It stays whole through every edit. It works if it fills the last bay of the drawing as it is now before any move is refused, and it counts only that far.
+- **Try it** plays any draft that has a porter and a bay, whatever the foreman says. A trial has no par, stars, Hint or Solution. It starts afresh each time, touches no best result or unfinished moves, and can't be sent to anyone. A reload leads back to the workshop.
+- **Your solution** is the moves of a finished trial, less any undone, unless the draft has one that works and takes no more moves. It stays whole through every edit. It works if it fills the last bay of the drawing as it is now before any move is refused, and it counts only that far. If another tab redraws the draft during a trial, the trial goes on as it began, and its moves don't replace a working solution unless they work too.
 - **Play it** and **Copy link** appear once the foreman has reported, if he solved the draft or your solution works. The link carries his solution if he has one, and otherwise yours.
 - **A name** is any text, without spaces at its ends, cut to 40 characters. It goes in the link and heads the cellar. A linked cellar's results and unfinished moves are filed by its drawing and drying time, whatever its name.
 - **Undo** and **Redo** are for the whole workshop. One press takes back an edit, a kept solution, a whole rename, or a new, copied or deleted draft, and shows that draft if it still exists. They reach 1,000 changes, and outlast a reload or a closed tab. An open workshop drops them when another tab changes a draft, but switching drafts isn't a change. If the browser is short of room, the drafts come first, and only the nearest changes are kept, or none.
@@ -32,9 +32,13 @@ Serve site/dist at the top of a site, with index.html for any path that isn't a 
 ## Limits
 
 - The foreman may give up on an open 10 by 10 room with a single block. Such a cellar gets its link only once you've solved it yourself.
-- A linked cellar's par is the length of the link's solution, up to the move that fills the last bay. In a link written by hand, that solution may wander before the win. It still sets par, which can then be beaten.
+- A linked cellar's par is the length of the link's solution, up to the move that fills the last bay. If it's the maker's own, or the link was written by hand, that solution may wander before the win. It still sets par, which can then be beaten.
 - Results and unfinished moves are filed under a date, a number or a name. Yesterday's daily can't be reopened.
-- A browser that's killed can lose the last minute of saves.
+- A solution of more than 1,000 moves goes after a `#` in its link, so that no host refuses the address. An app that the link is sent through may still cut it short.
+- A name's 40 characters are Unicode's code points, so a flag or a letter with a separate accent counts as two.
+- Drafts stay in one browser, and share its 5 MB or so. A change that the page says it couldn't save lasts only until a reload, or until another tab saves one.
+- A browser has no lock on its storage, so if two tabs change drafts within a few milliseconds, one change may be lost. One that's killed can lose the last minute of saves.
+- A tab that still has the page from before there was a list goes on saving its one draft. Once the list has been changed, what's drawn there no longer reaches it.
 
 ## The rules
 
@@ -47,11 +51,14 @@ These are **proved**, for every cellar and every move:
 5. A bay holds only a block of its marked size, and that block never moves again. A cellar is solved exactly when every bay has one.
 6. No block larger than 2 is ever under a shelf, and nor is the porter. Nothing is in a wall, or shares a square.
 7. Two cellars that look alike still do after the same move, however they came about.
-8. **Every cellar is issued with a replayed solution.** The replay runs each time one is opened, whether it's numbered, generated or from a link. A `Puzzle`, the only thing that can be played, is made exactly when the cellar starts unsolved, no move of the solution is refused, and every bay ends up filled. It keeps that solution as far as the move that fills the last bay, and no farther.
-9. An attempt's cellar is always where its counted moves lead from the puzzle's start. One that's resumed has all of its saved moves, unless one is refused or they finish the cellar, and then it has none. Its forecast has just the places where the next push could leave a block.
+8. **Every cellar is issued with a replayed solution.** The replay runs each time one is opened, whether it's numbered, generated or from a link. A `Puzzle`, the only thing that can be played outside a trial, is made exactly when the cellar starts unsolved, no move of the solution is refused, and every bay ends up filled. It keeps that solution as far as the move that fills the last bay, and no farther.
+9. An attempt's cellar is always where its counted moves lead from its start. One that's resumed has all of its saved moves, unless one is refused or they finish the cellar, and then it has none. Its forecast has just the places where the next push could leave a block.
 10. A solution that the solver finds works, and no shorter one does. If the solver, a hint or the workshop finds that a cellar can't be finished, or that too much ice has melted, it can't be.
 11. Following a hint leaves the cellar solvable. So does going back as many moves as it says. That keeps every move that followed the issued solution, and if the solver can tell which move lost the cellar, every move before that one.
 12. Recording a win keeps the better of it and the earlier result, and changes no other cellar's. Moves earn the stars that are given above.
+13. Your solution works exactly when it fills the last bay before any move is refused, and it's counted only that far. A trial's moves replace it unless it works and takes no more moves. They never replace a working solution with a longer or a broken one.
+14. What the workshop offers for a link is the plan as it's drawn, with moves that solve it: the foreman's if he has any, and otherwise yours. If those moves work, it does offer them. Writing that into a link and reading it back are only tested.
+15. A change to one draft leaves every other as it was, and the list is never empty. Redrawing or renaming a draft leaves its solution whole. After a change, an Undo or a Redo, one press of the opposite button gives back the very same drafts. Turning clicks into changes, saving them and sharing them between tabs are only tested.
 
 **Where the proofs stop.** They cover calls that return, so they don't rule out a panic or a search that never ends. They take the grid's geometry, such as which way is up, as given. They start from a cellar, and not from the plan or link that it was read from, and they end before the page, which has to pass them the right values and show their answers. Nothing proves that the solver reaches a verdict. In a large, open cellar it may give up, and says so.
 
@@ -67,8 +74,10 @@ These are **only tested**:
 - The generator finds a cellar for each seed that was tried, with a solution that skates and spends a spare block.
 - A date, a number or a name goes on giving the same cellar, which matters because best results are filed under it. rules/pinned/ has all twenty numbered cellars and a sample of 60 generated ones, so a change that touches only other seeds would get past it. If a pinned cellar ever changes, the generator is mended and the pin stays.
 - If no worker can be started, as when the connection has gone, hints and the workshop still work, and Daily and Random offer to try again.
-- At 800 by 360, 844 by 390 and 667 by 375, a cellar, its status line and its controls fit the window, and so do the replay and the panel after a win. That's measured for every numbered cellar, whose squares are at least 32 pixels wide, and for a few extreme linked ones.
-- Whatever is done in the workshop, one more press takes it back, even after a reload.
+- At 800 by 360, 844 by 390 and 667 by 375, a cellar, its status line and its controls fit the window, and so do the replay and the panel after a win. That's measured for every numbered cellar, whose squares are at least 32 pixels wide, for a few extreme linked ones, and for a trial.
+- Whatever is done in the workshop, in either of two tabs, it changes no other draft and one more press takes it back, even after a reload. A tab that has missed another's change doesn't save over it.
+- The workshop's links open as their drafts, a copy is the cellar that it was made from, and names are trimmed and cut.
+- The one draft of an older page opens as the first in the list, with its Undo and Redo.
 - Undo, redo and restart, keeping results and moves in the browser, and what the page draws and says.
 
 The choice of sound for a move is tested, but how it sounds isn't.
@@ -85,10 +94,10 @@ The choice of sound for a move is tested, but how it sounds isn't.
 
 | In site/src | What's there |
 |-|-|
-| rules/ | The game, with no vars or views. Start with ice.stet, cellar.stet and puzzle.stet, which have the claims about play. The solver's proof is in proofs/solver.stet, and rests on supply.stet, fingerprint.stet and likeness.stet |
+| rules/ | The game, with no vars or views. Start with ice.stet, cellar.stet and puzzle.stet, which have the claims about play. Those about the workshop are in drafts.stet, history.stet and own_solution.stet. The solver's proof is in proofs/solver.stet, and rests on supply.stet, fingerprint.stet and likeness.stet |
 | picture/ | The SVG drawings |
-| play/ | The screen on which a cellar is played |
-| workshop/ | The editor |
+| play/ | The screen on which a cellar is played. A trial shares its bench.stet |
+| workshop/ | The editor, the list of drafts and trials |
 | The rest | The other screens, the frame round them, saved progress, the workers and sound |
 
-Of Stet's parts it uses the look, icons, dialog, shortcuts, tooltips and extra/undo. It leaves out toasts, because each message is about the position on the board and should stay until that changes. It has no table, tabs, menu or list to reorder.
+Of Stet's parts it uses the look, icons, dialog, shortcuts, tooltips and, for moves, extra/undo. The workshop has an Undo of its own, because extra/undo keeps a whole copy for each step, and a thousand copies of every draft wouldn't fit in the browser. It leaves out toasts, because each message is about the position on the board and should stay until that changes. It leaves out tabs for the drafts, because the list stands inside the editor that it switches, and has no panel. It has no table, menu or list to reorder.

@@ -13,7 +13,15 @@ import ./victory { Victory }
 
 // The best result and any unfinished attempt are kept under `saved_as`. Only a linked cellar may
 // have no name. `solver` is whose solution it has. The children are the ways to go on after a win.
-pub view Play(puzzle: Puzzle, place: Str, name: Str, tip: Str, saved_as: Str, solver: Str = "foreman", children: view()) {
+pub view Play(
+  puzzle: Puzzle,
+  place: Str,
+  name: Str,
+  tip: Str,
+  saved_as: Str,
+  solver: Str = "foreman",
+  children: view(),
+) {
   var saved_moves = progress.unfinished(saved_as)
   live game = session(puzzle.start, @saved_moves, on.solve: progress.record(saved_as, value.size))
   live best = progress.best(saved_as)

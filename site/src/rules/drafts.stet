@@ -27,7 +27,9 @@ pub type Letters = Text where parse_moves(it) is not none
 pub data Draft { key id: Int, drawing: Drawing, solution: Letters = "", name: Text = "" }
 pub Draft is Json
 
-pub fn Draft.title(self) -> Str { if @name.is_empty() { "Untitled" } else { @name } }
+pub fn Draft.title(self) -> Str {
+  if @name.is_empty() { "Untitled" } else { @name }
+}
 
 pub fn Draft.moves(self) -> List<Direction> {
   parse_moves(@solution) else panic("a solution can't be read")
@@ -52,10 +54,23 @@ pub fn Drafts.get(self, id: Int) -> Draft? { @all.first_where(draft => draft.id 
 // A change at one place in the list. It holds only what's new, so that a thousand are quick to
 // save.
 pub data Step { at: Int, change: Change }
-pub type Change = redraw(Drawing) | solve(Letters) | rename(Text) | insert(Draft) | remove | replace(Draft)
+
+pub type Change =
+  | redraw(Drawing)
+  | solve(Letters)
+  | rename(Text)
+  | insert(Draft)
+  | remove
+  | replace(Draft)
+
 pub Step is Json
 
-pub fn Drafts.adding(self, take drawing: Drawing, take solution: Letters = "", take name: Text = "") -> Step {
+pub fn Drafts.adding(
+  self,
+  take drawing: Drawing,
+  take solution: Letters = "",
+  take name: Text = "",
+) -> Step {
   claim @allows(result) and result.at == @all.size and result.change is :insert(_)
 
   Step { at: @all.size, change: :insert(Draft { id: @next_id, drawing, solution, name }) }

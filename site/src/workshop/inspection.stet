@@ -70,7 +70,9 @@ pub view Inspection(draft: Draft, on.try) {
             "The foreman is trying it…"
           }
         </p>
-        if not draft.solution.is_empty() { <p id="own-solution" role="status">{standing(draft)}</p> }
+        if not draft.solution.is_empty() {
+          <p id="own-solution" role="status">{standing(draft)}</p>
+        }
       </div>
       if @link is some(link) {
         <div class="row">

@@ -26,7 +26,9 @@ view TrialScreen() at "/workshop/trial" {
     if @start is none { router.replace("/workshop") }
   }
 
-  if @tried is some(draft) and @start is some(start) { <Trial id={draft.id} name={draft.title()} start={start}/> }
+  if @tried is some(draft) and @start is some(start) {
+    <Trial id={draft.id} name={draft.title()} start={start}/>
+  }
 }
 
 view Trial(id: Int, name: Str, start: Cellar) {
