@@ -24,15 +24,17 @@ Serve site/dist at the top of a site, with index.html for any path that isn't a 
 
 - **Drafts** are listed oldest first, and the workshop reopens at the one that you last had open. A new one is an empty 7 by 4 room whose trails last 9. Deleting the open draft opens the first that's left, or a new one if none is. A copy has its cellar's starting position, size, drying time and name, and the issued solution as yours.
 - **Try it** plays any draft that has a porter and a bay, whatever the foreman says. A trial has no par, stars, Hint or Solution. It starts afresh each time, touches no best result or unfinished moves, and can't be sent to anyone. A reload leads back to the workshop.
-- **Your solution** is the moves of a finished trial, less any undone, unless the draft has one that works and takes no more moves. It stays whole through every edit. It works if it fills the last bay of the drawing as it is now before any move is refused, and it counts only that far. If another tab redraws the draft during a trial, the trial goes on as it began, and its moves don't replace a working solution unless they work too.
-- **Play it** and **Copy link** appear once the foreman has reported, if he solved the draft or your solution works. The link carries his solution if he has one, and otherwise yours.
+- **Your solution** is the moves of a finished trial, less any undone, unless the draft has one that works and takes no more moves, with both shortened as below. The draft keeps them as you made them, through every edit. They work if they fill the last bay of the drawing as it is now before any move is refused, and they count only that far. If another tab redraws the draft during a trial, the trial goes on as it began, and its moves don't replace a working solution unless they work too.
+- **It's shortened** wherever it's counted or sent, and so is a copy's or an older draft's. The porter makes your pushes, from the same squares and in the same order, and takes a shortest walk to each on the drawing as it is now. A walk that's already as short as any stays as you made it. A trial's own count is the moves that you made.
+- **A wait that it needs stays in.** Shorter walks leave the floor wetter, so a block may skate where yours stopped. If the shortest walks then don't solve the cellar with your pushes, or take more moves than you made, every block has to land where it did for you. The porter still takes shortest walks, but paces to and fro where a trail has to dry, for as few moves as he can. No walk is then longer than yours.
+- **Play it** and **Copy link** appear once the foreman has reported, if he solved the draft or your solution works. The link carries his solution if he has one, and otherwise yours, shortened.
 - **A name** is any text, without spaces at its ends, cut to 40 characters. It goes in the link and heads the cellar. A linked cellar's results and unfinished moves are filed by its drawing and drying time, whatever its name.
 - **Undo** and **Redo** are for the whole workshop. One press takes back an edit, a kept solution, a whole rename, or a new, copied or deleted draft, and shows that draft if it still exists. They reach 1,000 changes, and outlast a reload or a closed tab. An open workshop drops them when another tab changes a draft, but switching drafts isn't a change. If the browser is short of room, the drafts come first, and only the nearest changes are kept, or none.
 
 ## Limits
 
 - The foreman may give up on an open 10 by 10 room with a single block. Such a cellar gets its link only once you've solved it yourself.
-- A linked cellar's par is the length of the link's solution, up to the move that fills the last bay. If it's the maker's own, or the link was written by hand, that solution may wander before the win. It still sets par, which can then be beaten.
+- A linked cellar's par is the length of the link's solution, up to the move that fills the last bay. Opening a link shortens nothing, so one that was written by hand, or sent before solutions were shortened, may wander before the win. A maker's own solution may also have needless pushes. It still sets par, which can then be beaten.
 - Results and unfinished moves are filed under a date, a number or a name. Yesterday's daily can't be reopened.
 - A solution of more than 1,000 moves goes after a `#` in its link, so that no host refuses the address. An app that the link is sent through may still cut it short.
 - A name's 40 characters are Unicode's code points, so a flag or a letter with a separate accent counts as two.
