@@ -1,8 +1,10 @@
 // What the maker's own solution is worth, on a plan that may have changed since it was played.
+import ./cellar { Cellar }
 import ./drafting { Report, trial_start }
 import ./grid { Direction }
 import ./plan { Plan }
 import ./puzzle { Proposal, moves_to_win, solves }
+import ./walks { legs_of, with_shortest_walks }
 
 // Whether the plan has a bay to fill, and these first moves of the solution leave them all filled.
 spec fn wins_in(count: Int, solution: [Direction], plan: Plan) -> Bool {
@@ -20,6 +22,27 @@ pub fn moves_taken(solution: [Direction], plan: Plan) -> Int? {
   }
 
   moves_to_win(solution, try trial_start(plan))
+}
+
+// The solution as it's counted and sent, with the maker's pushes and without the wandering.
+pub fn shortened(solution: [Direction], plan: Plan) -> List<Direction>? {
+  // The moves as they were made decide whether it works, and it never counts more than they do.
+  claim (result is none) == (moves_taken(solution, plan) is none)
+  claim if result is some(moves) { moves_taken(solution, plan) is some(made) and moves.size <= made }
+
+  // It fills the last bay with its last move, and no sooner.
+  claim if result is some(moves) { moves_taken(moves, plan) == moves.size }
+
+  start = try trial_start(plan)
+  made = solution[..try moves_to_win(solution, start)]
+  legs = legs_of(made, start)
+  winning_within(made.size, with_shortest_walks(legs, start), start) else made
+}
+
+// The moves as far as their win, if that takes no more than `limit` of them.
+fn winning_within(limit: Int, moves: [Direction], start: Cellar) -> List<Direction>? {
+  count = try moves_to_win(moves, start)
+  if count <= limit { moves[..count] } else { none }
 }
 
 // Whether a finished trial's moves take the place of the solution that a draft has.
