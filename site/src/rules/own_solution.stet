@@ -4,7 +4,7 @@ import ./drafting { Report, trial_start }
 import ./grid { Direction }
 import ./plan { Plan }
 import ./puzzle { Proposal, moves_to_win, solves }
-import ./walks { legs_of, with_shortest_walks }
+import ./walks { legs_of, with_needed_waits, with_shortest_walks }
 
 // Whether the plan has a bay to fill, and these first moves of the solution leave them all filled.
 spec fn wins_in(count: Int, solution: [Direction], plan: Plan) -> Bool {
@@ -36,7 +36,12 @@ pub fn shortened(solution: [Direction], plan: Plan) -> List<Direction>? {
   start = try trial_start(plan)
   made = solution[..try moves_to_win(solution, start)]
   legs = legs_of(made, start)
-  winning_within(made.size, with_shortest_walks(legs, start), start) else made
+  if winning_within(made.size, with_shortest_walks(legs, start), start) is some(moves) {
+    return moves
+  }
+
+  // Some of the walking was a wait for a trail to dry.
+  winning_within(made.size, with_needed_waits(legs, start), start) else made
 }
 
 // The moves as far as their win, if that takes no more than `limit` of them.

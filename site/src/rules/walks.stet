@@ -39,11 +39,54 @@ pub fn with_shortest_walks(legs: [Leg], start: Cellar) -> List<Direction> {
   var cellar = start, moves = List<Direction>()
   for leg in legs {
     walk = leg.shortest_walk(cellar) else break
-    cellar = replay(cellar, walk) else panic("a step was refused")
+    cellar = after(walk, cellar)
     if not is_push(leg.push, cellar) { break }
     cellar.move(leg.push) catch _ { break }
     moves += walk + [leg.push]
   }
 
   moves
+}
+
+// The fewest moves that land every block where the legs did, with no walk longer than it was.
+// Each walk is cut as far as the later ones allow, so a wait comes as late as it can.
+pub fn with_needed_waits(legs: [Leg], start: Cellar) -> List<Direction> {
+  made = legs.flat_map(leg => leg.walk + [leg.push])
+  var cellar = start, moves = List<Direction>(), done = 0
+  for leg in legs {
+    done += leg.walk.size + 1
+    steps = leg.walk_that_waits(cellar, rest: made[done - 1..]) + [leg.push]
+    cellar = after(steps, cellar)
+    moves += steps
+  }
+
+  moves
+}
+
+// The shortest walk after which the rest of the moves do to the ice what they did before. All walks
+// between two squares are odd in length or all are even, so pacing to and fro skips no length.
+fn Leg.walk_that_waits(self, cellar: Cellar, rest: [Direction]) -> List<Direction> {
+  as_made = after(@walk, cellar)
+  var walk = @shortest_walk(cellar) else panic("a block has landed where it didn't before")
+  while walk.size < @walk.size {
+    if ice_moves_alike(after(walk, cellar), as_made, rest) { return walk }
+    walk = [@walk[0], @walk[0].opposite()] + walk
+  }
+
+  @walk
+}
+
+// The two cellars differ only in their water, so nothing can come of that once it has dried.
+fn ice_moves_alike(hasty: Cellar, as_made: Cellar, moves: [Direction]) -> Bool {
+  var one = hasty, other = as_made
+  for direction in moves[..min(moves.size, hasty.water.drying_time)] {
+    (one, other) = (after([direction], one), after([direction], other))
+    if one.blocks != other.blocks { return false }
+  }
+
+  true
+}
+
+fn after(moves: [Direction], cellar: Cellar) -> Cellar {
+  replay(cellar, moves) else panic("one of the moves was refused")
 }

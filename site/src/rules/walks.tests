@@ -27,10 +27,39 @@ test "a solution that's refused where it only wandered has no short form" {
   expect short("LRRR", "#@3.a") is none
 }
 
+test "a wait for a spill to dry is cut to what's needed, and other wandering is left out" {
+  (drying_time, expected) = each((1, "LRRRR"), (2, "LRRRR"), (3, "LRLRRRR"), (6, "LRLRLRRRR"))
+  expect short("LRLRLRLRLRRLRRR", ".@4~.a", drying_time) == expected
+}
+
+test "a wait stays if a block would skate away from the next push, though the bay could be filled" {
+  expect short("LRLRRRLDR", ".@5~... ...2a..", 1) == "LRRRLDR"
+}
+
+test "a wait stays if going round the block that skated would take more moves than were made" {
+  plan = ".@5~...2a .....#... .....#... ........."
+  expect short("LRRDRRURRR", plan, 1) == "LRRDRRURRR"
+  expect short("LRLRLRRDRRURRR", plan, 1)?.size == 12
+}
+
+test "a wait goes if the pushes win without it, and the porter walks round the block that skated" {
+  expect short("LRRDRRURR", ".@5~..2a ........", 1) == "RDRRRUR"
+}
+
+test "if the wetter floor fills the last bay at an earlier push, it ends there" {
+  expect short("LRRRRR", ".@42~~a", 1) == "R"
+}
+
 // What follows works the answer out again from README.md, on the model of the game.
 
-// A push as the model saw it, with the walk that led to it and how it left the ice.
-data Push { walk: Text, from: Int, letter: u8, ice: List<Int> }
+// The ice after a push, and its fresh trails, which show how far a block slid before it melted.
+data Landing { ice: List<Int>, trails: List<Bool> }
+
+fn landing(model: Model) -> Landing {
+  Landing { ice: model.ice, trails: model.water.map(left => left == model.drying_time) }
+}
+
+data Push { walk: Text, from: Int, letter: u8, landing: Landing }
 
 // This is none unless the moves win, and it stops where they do.
 fn pushes_in(letters: Str, start: Model) -> List<Push>? {
@@ -40,7 +69,12 @@ fn pushes_in(letters: Str, start: Model) -> List<Push>? {
     if next.ice == model.ice {
       walk.push(letter)
     } else {
-      pushes.push(Push { walk: replace(edit walk, ""), from: model.porter, letter, ice: next.ice })
+      pushes.push(Push {
+        walk: replace(edit walk, ""),
+        from: model.porter,
+        letter,
+        landing: landing(next),
+      })
     }
 
     if next.is_solved() { return pushes }
@@ -80,6 +114,29 @@ fn shortest_walks(pushes: [Push], start: Model) -> List<Int>? {
   none
 }
 
+// The fewest moves that leave the ice as each push did, with no walk longer than the push's own.
+fn fewest_with_waits(pushes: [Push], start: Model) -> Int? {
+  var fewest = Map.of([start], model => (model, 0))
+  for push in pushes {
+    var pushed = Map<Model, Int>()
+    for model, moves in fewest {
+      var positions: List<Model> = [model]
+      for steps in 0..=push.walk.size {
+        if positions.first_where(it => it.porter == push.from)?.after(push.letter) is some(next)
+            and landing(next) == push.landing {
+          pushed[next] = min(pushed.get(next) else Int.max_value(), moves + steps + 1)
+        }
+
+        positions = one_step_on(positions)
+      }
+    }
+
+    fewest = pushed
+  }
+
+  fewest.values().min()
+}
+
 // A random plan and its drying time, with some random moves and bays where they leave the blocks.
 fn random_trial(edit rng: Rng) -> (Text, DryingTime, Text) {
   (drawn, drying_time) = random_plan(30, edit rng)
@@ -100,10 +157,10 @@ fn random_trial(edit rng: Rng) -> (Text, DryingTime, Text) {
   (marks.utf8_lossy(), drying_time, letters)
 }
 
-test "random solutions keep their pushes, and take the shortest walks wherever those still win" {
+test "random solutions keep their pushes, and take the shortest walks or else wait as little as they can" {
   set_time_limit(2m)
-  var rng = random.new(7), direct = 0
-  for _ in 0..2000 {
+  var rng = random.new(7), direct = 0, waiting = 0
+  for _ in 0..10_000 {
     (plan, drying_time, letters) = random_trial(edit rng)
     start = Model(plan, drying_time)
     if start.is_solved() { continue }
@@ -121,8 +178,13 @@ test "random solutions keep their pushes, and take the shortest walks wherever t
         and lengths.sum(steps => steps + 1) <= made.sum(push => push.walk.size + 1) {
       expect kept.map(push => Int(push.walk.size)) == lengths
       direct += 1
+    } else {
+      expect kept.map(push => push.landing) == made.map(push => push.landing)
+      expect every i, push in kept { push.walk.size <= made[i].walk.size }
+      expect sent.size == fewest_with_waits(made, start)
+      waiting += 1
     }
   }
 
-  expect direct > 500
+  expect direct > 3000 and waiting > 50
 }
