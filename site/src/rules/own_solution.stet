@@ -28,7 +28,9 @@ pub fn moves_taken(solution: [Direction], plan: Plan) -> Int? {
 pub fn shortened(solution: [Direction], plan: Plan) -> List<Direction>? {
   // The moves as they were made decide whether it works, and it never counts more than they do.
   claim (result is none) == (moves_taken(solution, plan) is none)
-  claim if result is some(moves) { moves_taken(solution, plan) is some(made) and moves.size <= made }
+  claim if result is some(moves) {
+    moves_taken(solution, plan) is some(made) and moves.size <= made
+  }
 
   // It fills the last bay with its last move, and no sooner.
   claim if result is some(moves) { moves_taken(moves, plan) == moves.size }
@@ -52,30 +54,36 @@ fn winning_within(limit: Int, moves: [Direction], start: Cellar) -> List<Directi
 
 // Whether a finished trial's moves take the place of the solution that a draft has.
 pub fn is_worth_keeping(moves: [Direction], kept: [Direction], plan: Plan) -> Bool {
-  claim if moves_taken(moves, plan) == moves.size {
-    result == not (moves_taken(kept, plan) is some(count) and count <= moves.size)
+  claim if shortened(moves, plan) is some(tried) {
+    result == not (shortened(kept, plan) is some(held) and held.size <= tried.size)
   }
 
   // No trial costs a draft its working solution, even if another tab has redrawn it meanwhile.
-  claim if result and moves_taken(kept, plan) is some(before) {
-    moves_taken(moves, plan) is some(after) and after < before
+  claim if result and shortened(kept, plan) is some(before) {
+    shortened(moves, plan) is some(after) and after.size < before.size
   }
 
-  to_beat = moves_taken(kept, plan) else return true
-  moves_taken(moves, plan) is some(count) and count < to_beat
+  to_beat = shortened(kept, plan) else return true
+  shortened(moves, plan) is some(tried) and tried.size < to_beat.size
 }
 
 // What a link would carry: the foreman's solution if he has one, and otherwise the maker's.
 pub fn offer(report: Report, own: [Direction], plan: Plan) -> Proposal? {
   spec chosen = if report is :sound(found) { found.solution[..] } else { own }
   claim (result is none) == (moves_taken(chosen, plan) is none)
-  claim if result is some(offered) { chosen.starts_with(offered.solution) }
+  claim if result is some(offered) {
+    if report is :sound(_) {
+      chosen.starts_with(offered.solution)
+    } else {
+      shortened(own, plan) == offered.solution
+    }
+  }
 
   // What's offered is this plan, with just what `issue` asks for, even if the report is stale.
   claim if result is some(offered) {
     offered.plan == plan and wins_in(offered.solution.size, offered.solution, plan)
   }
 
-  solution = if report is :sound(found) { found.solution[..] } else { own }
-  Proposal { plan, solution: solution[..try moves_taken(solution, plan)] }
+  :sound(found) = report else return Proposal { plan, solution: try shortened(own, plan) }
+  Proposal { plan, solution: found.solution[..try moves_taken(found.solution, plan)] }
 }

@@ -14,15 +14,29 @@ test "it doesn't work if it stops short, or a move is refused on the way" {
 test "nor does it with no porter or no bay" { expect taken("RR", each(".3.a", "@3..")) is none }
 
 test "a trial is kept unless the draft has a working solution that takes no more moves" {
-  (kept, is_kept) =
-    each(("", true), ("RUR", true), ("RLRLRR", true), ("RLRR", false), ("RRLLL", false))
-  expect is_worth_keeping(moves_of("LRRR"), moves_of(kept), plan_of(".@3.a")) == is_kept
+  // The trial takes 4 without its wandering, and so does any solution that pushes the 9 once.
+  (kept, is_kept) = each(
+    ("", true),
+    ("RUR", true),
+    ("DDUURR", true),
+    ("DURR", false),
+    ("LRLRLRDURR", false),
+    ("RRLLL", false),
+  )
+
+  plan = plan_of(".@3.a .9... ..... .....")
+  expect is_worth_keeping(moves_of("LRLRDURR"), moves_of(kept), plan) == is_kept
 }
 
-test "the foreman's solution is offered if he has one, and otherwise the maker's as far as its win" {
-  plan = plan_of(".@3.a")
-  (report, expected) = each((inspect(plan), "RR"), (Report.too_open, "LRRR"))
-  offered = offer(report, moves_of("LRRRR"), plan) else panic("nothing was offered")
+test "the foreman's solution is offered as it is if he has one, and otherwise the maker's, shortened" {
+  plan = plan_of(".@3.a .9... .....")
+  (report, expected) = each(
+    (inspect(plan), "RR"),
+    (Report.sound(Proposal { plan, solution: moves_of("LRRR") }), "LRRR"),
+    (Report.too_open, "DURR"),
+  )
+
+  offered = offer(report, moves_of("LRDURRR"), plan) else panic("nothing was offered")
   expect offered.solution == moves_of(expected) and offered.issued() is not none
 }
 

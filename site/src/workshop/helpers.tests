@@ -73,3 +73,15 @@ pub fn send_link(tab: BrowserTab) -> BrowserTab {
   (_, some(query)) = (tab.copied() else "").cut_text("/shared?") else panic("no link was copied")
   open_tab("/shared?{query}", browser: "phone")
 }
+
+// A second draft, on which the foreman gives up.
+pub fn open_room() -> BrowserTab {
+  tab = open_tab("/workshop")
+  tab.click("New draft")
+  tab.type("Width", "10")
+  tab.type("Height", "10")
+  put(tab, "Porter", 1, 1)
+  for (column, row) in [(3, 3), (8, 6), (3, 8)] { put(tab, "Ice 9", column, row) }
+  for (column, row) in [(9, 3), (2, 6), (9, 8)] { put(tab, "Bay 3", column, row) }
+  tab
+}

@@ -4,7 +4,7 @@ import browser
 import ../background
 import ../rules/drafting { Report, inspect, trial_start }
 import ../rules/drafts { Draft }
-import ../rules/own_solution { moves_taken, offer }
+import ../rules/own_solution { offer, shortened }
 import ../shared { link_to }
 
 // The inspection waits this long, in case the next change is on its way.
@@ -26,9 +26,9 @@ fn describe(report: Report, has_link: Bool) -> Text {
 // This is empty if the draft has no solution of its maker's.
 pub fn standing(draft: Draft) -> Text {
   if draft.solution.is_empty() { return "" }
-  count =
-    moves_taken(draft.moves(), draft.drawing.parsed()) else return "Your solution no longer works."
-  "Your solution takes {count.with_noun("move", "moves")}."
+  moves =
+    shortened(draft.moves(), draft.drawing.parsed()) else return "Your solution no longer works."
+  "Your solution takes {moves.size.with_noun("move", "moves")}."
 }
 
 pub view Inspection(draft: Draft, on.try) {

@@ -1,7 +1,8 @@
 import test_tabs { BrowserTab, open_tab, wait }
 import ../reading { drawn, play, text_of }
 import ./helpers {
-  entry, listed, marks, own_solution, put, sample, send_link, settings, try_with, verdict,
+  entry, listed, marks, open_room, own_solution, put, sample, send_link, settings, try_with,
+  verdict,
 }
 
 with test_tabs
@@ -9,24 +10,24 @@ with test_tabs
 const in_12 = "LLULLLDRRRRR"
 const in_16 = "UDUDLLULLLDRRRRR"
 
-test "the shortest trial is kept, less what was undone, and Undo takes back the keeping" {
+test "a trial is kept as it was made, less what was undone, and counted without its wandering" {
   tab = open_tab("/workshop")
   expect own_solution(tab) == ""
-  try_with(tab, in_16)
-  expect own_solution(tab) == "Your solution takes 16 moves."
   tab.click("Try it")
   play(tab, "L")
   tab.click("Undo")
-  play(tab, "UDLLULLLDRRRRR")
-  expect text_of(tab, ".victory p") == "Your solution takes 14 moves."
+  play(tab, in_16)
+  expect text_of(tab, "#moves, .victory p") == "Your solution takes 12 moves. | 16"
+  expect (tab.stored(:local, "drafts") else "").contains("\"{in_16}\"")
   tab.click("Back to the workshop")
-  try_with(tab, in_16)
-  expect own_solution(tab) == "Your solution takes 14 moves."
-  tab.click("Undo")
-  expect own_solution(tab) == "Your solution takes 16 moves."
+  expect own_solution(tab) == "Your solution takes 12 moves."
   expect verdict(tab) == "The foreman solved it in 12 moves."
-  tab.click("Play it")
-  expect text_of(tab, "#par, #moves, #best") == "0 | 12 | –"
+  expect text_of(send_link(tab), "#par, #moves, #best") == "0 | 12 | –"
+
+  // A trial that counts the same changes nothing, so there's only the first to take back.
+  try_with(tab, in_12)
+  tab.click("Undo")
+  expect own_solution(tab) == ""
 }
 
 test "a solution stays whole through edits that break it" {
@@ -52,7 +53,7 @@ test "a trial's solution goes to its own draft, whatever another tab does meanwh
   play(tab, in_16)
   expect own_solution(other) == ""
   other.click(entry(1))
-  expect own_solution(other) == "Your solution takes 16 moves."
+  expect own_solution(other) == "Your solution takes 12 moves."
 }
 
 test "a trial goes on if another tab deletes its draft, and its moves go to no other" {
@@ -71,23 +72,11 @@ test "a trial of a drawing that another tab has changed doesn't replace a soluti
   put(other, "Wall", 3, 1)
   try_with(other, "UDUDLLDLLLURRRRR")
   play(tab, in_12)
-  expect text_of(tab, ".victory p") == "Your solution takes 16 moves."
+  expect text_of(tab, ".victory p") == "Your solution takes 12 moves."
 }
 
 const in_28 = "DDRRRRRRRDRDDLLLLLLDLDRRRRRR"
 const gives_up = "There's too much here for the foreman to try."
-
-// A second draft, on which the foreman gives up.
-fn open_room() -> BrowserTab {
-  tab = open_tab("/workshop")
-  tab.click("New draft")
-  tab.type("Width", "10")
-  tab.type("Height", "10")
-  put(tab, "Porter", 1, 1)
-  for (column, row) in [(3, 3), (8, 6), (3, 8)] { put(tab, "Ice 9", column, row) }
-  for (column, row) in [(9, 3), (2, 6), (9, 8)] { put(tab, "Bay 3", column, row) }
-  tab
-}
 
 test "a draft that the foreman gives up on is issued with its maker's solution" {
   set_time_limit(3m)
