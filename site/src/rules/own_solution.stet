@@ -33,7 +33,9 @@ pub fn shortened(solution: [Direction], plan: Plan) -> List<Direction>? {
   }
 
   // It fills the last bay with its last move, and no sooner.
-  claim if result is some(moves) { moves_taken(moves, plan) == moves.size }
+  claim if result is some(moves) {
+    every count in 0..=moves.size { wins_in(count, moves, plan) == (count == moves.size) }
+  }
 
   start = try trial_start(plan)
   made = solution[..try moves_to_win(solution, start)]
@@ -86,4 +88,21 @@ pub fn offer(report: Report, own: [Direction], plan: Plan) -> Proposal? {
 
   :sound(found) = report else return Proposal { plan, solution: try shortened(own, plan) }
   Proposal { plan, solution: found.solution[..try moves_taken(found.solution, plan)] }
+}
+
+// A friend's cellar opens with the very moves that the workshop counted, so its par is that count.
+pub proof fn par_is_the_count(own: [Direction], sent: Proposal) {
+  require shortened(own, sent.plan) == sent.solution
+  claim if sent.issued() returns issued {
+    issued is some(puzzle) and puzzle.par() == sent.solution.size
+  }
+
+  prove wins_in(sent.solution.size, sent.solution, sent.plan)
+  prove identical(sent.solution[..sent.solution.size], sent.solution[..])
+  prove sent.plan.cellar() is some(start) and solves(sent.solution, start) and not start.is_solved()
+
+  if sent.issued() is some(puzzle) {
+    prove sent.solution[..puzzle.solution.size] == puzzle.solution
+    prove wins_in(puzzle.solution.size, sent.solution, sent.plan)
+  }
 }

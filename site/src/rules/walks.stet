@@ -17,7 +17,7 @@ pub fn legs_of(moves: [Direction], start: Cellar) -> List<Leg> {
       walked_from = made + 1
     }
 
-    cellar.move(direction) catch _ { panic("one of the moves was refused") }
+    follow([direction], edit cellar)
   }
 
   legs
@@ -39,7 +39,7 @@ pub fn with_shortest_walks(legs: [Leg], start: Cellar) -> List<Direction> {
   var cellar = start, moves = List<Direction>()
   for leg in legs {
     walk = leg.shortest_walk(cellar) else break
-    cellar = after(walk, cellar)
+    follow(walk, edit cellar)
     if not is_push(leg.push, cellar) { break }
     cellar.move(leg.push) catch _ { break }
     moves += walk + [leg.push]
@@ -56,7 +56,7 @@ pub fn with_needed_waits(legs: [Leg], start: Cellar) -> List<Direction> {
   for leg in legs {
     done += leg.walk.size + 1
     steps = leg.walk_that_waits(cellar, rest: made[done - 1..]) + [leg.push]
-    cellar = after(steps, cellar)
+    follow(steps, edit cellar)
     moves += steps
   }
 
@@ -66,10 +66,13 @@ pub fn with_needed_waits(legs: [Leg], start: Cellar) -> List<Direction> {
 // The shortest walk after which the rest of the moves do to the ice what they did before. All walks
 // between two squares are odd in length or all are even, so pacing to and fro skips no length.
 fn Leg.walk_that_waits(self, cellar: Cellar, rest: [Direction]) -> List<Direction> {
-  as_made = after(@walk, cellar)
+  var as_made = copy cellar
+  follow(@walk, edit as_made)
   var walk = @shortest_walk(cellar) else panic("a block has landed where it didn't before")
   while walk.size < @walk.size {
-    if ice_moves_alike(after(walk, cellar), as_made, rest) { return walk }
+    var hasty = copy cellar
+    follow(walk, edit hasty)
+    if ice_moves_alike(hasty, as_made, rest) { return walk }
     walk = [@walk[0], @walk[0].opposite()] + walk
   }
 
@@ -78,15 +81,18 @@ fn Leg.walk_that_waits(self, cellar: Cellar, rest: [Direction]) -> List<Directio
 
 // The two cellars differ only in their water, so nothing can come of that once it has dried.
 fn ice_moves_alike(hasty: Cellar, as_made: Cellar, moves: [Direction]) -> Bool {
-  var one = hasty, other = as_made
+  var one = copy hasty, other = copy as_made
   for direction in moves[..min(moves.size, hasty.water.drying_time)] {
-    (one, other) = (after([direction], one), after([direction], other))
+    follow([direction], edit one)
+    follow([direction], edit other)
     if one.blocks != other.blocks { return false }
   }
 
   true
 }
 
-fn after(moves: [Direction], cellar: Cellar) -> Cellar {
-  replay(cellar, moves) else panic("one of the moves was refused")
+fn follow(moves: [Direction], edit cellar: Cellar) {
+  for direction in moves {
+    cellar.move(direction) catch _ { panic("one of the moves was refused") }
+  }
 }
