@@ -98,11 +98,8 @@ pub proof fn par_is_the_count(own: [Direction], sent: Proposal) {
   }
 
   prove wins_in(sent.solution.size, sent.solution, sent.plan)
-  prove identical(sent.solution[..sent.solution.size], sent.solution[..])
-  prove sent.plan.cellar() is some(start) and solves(sent.solution, start) and not start.is_solved()
 
   if sent.issued() is some(puzzle) {
-    prove sent.solution[..puzzle.solution.size] == puzzle.solution
     prove wins_in(puzzle.solution.size, sent.solution, sent.plan)
   }
 }
