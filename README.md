@@ -25,7 +25,7 @@ Serve site/dist at the top of a site, with index.html for any path that isn't a 
 - **Drafts** are listed oldest first, and the workshop reopens at the one that you last had open. A new one is an empty 7 by 4 room whose trails last 9. Deleting the open draft opens the first that's left, or a new one if none is. A copy has its cellar's starting position, size, drying time and name, and the issued solution as yours.
 - **Try it** plays any draft that has a porter and a bay, whatever the foreman says. A trial has no par, stars, Hint or Solution. It starts afresh each time, touches no best result or unfinished moves, and can't be sent to anyone. A reload leads back to the workshop.
 - **Your solution** is the moves of a finished trial, less any undone, unless the draft has one that works and takes no more moves, with both shortened as below. The draft keeps them as you made them, through every edit. They work if they fill the last bay of the drawing as it is now before any move is refused, and they count only that far. If another tab redraws the draft during a trial, the trial goes on as it began, and its moves don't replace a working solution unless they work too.
-- **It's shortened** wherever it's counted or sent, and so is a copy's or an older draft's. The porter makes your pushes, from the same squares and in the same order, and takes a shortest walk to each on the drawing as it is now. A walk that's already as short as any stays as you made it. A trial's own count is the moves that you made.
+- **It's shortened** wherever it's counted or sent, and so is a copy's or an older draft's. The porter makes your pushes, from the same squares and in the same order, and takes a shortest walk to each on the drawing as it is now. A walk that's already as short as any stays as you made it. If the last bay is then filled at an earlier push, it ends there. A trial's own count is the moves that you made.
 - **A wait that it needs stays in.** Shorter walks leave the floor wetter, so a block may skate where yours stopped. If the shortest walks then don't solve the cellar with your pushes, or take more moves than you made, every block has to land where it did for you. The porter still takes shortest walks, but paces to and fro where a trail has to dry, for as few moves as he can. No walk is then longer than yours.
 - **Play it** and **Copy link** appear once the foreman has reported, if he solved the draft or your solution works. The link carries his solution if he has one, and otherwise yours, shortened.
 - **A name** is any text, without spaces at its ends, cut to 40 characters. It goes in the link and heads the cellar. A linked cellar's results and unfinished moves are filed by its drawing and drying time, whatever its name.
@@ -58,8 +58,8 @@ These are **proved**, for every cellar and every move:
 10. A solution that the solver finds works, and no shorter one does. If the solver, a hint or the workshop finds that a cellar can't be finished, or that too much ice has melted, it can't be.
 11. Following a hint leaves the cellar solvable. So does going back as many moves as it says. That keeps every move that followed the issued solution, and if the solver can tell which move lost the cellar, every move before that one.
 12. Recording a win keeps the better of it and the earlier result, and changes no other cellar's. Moves earn the stars that are given above.
-13. Your solution works exactly when it fills the last bay before any move is refused, and it's counted only that far. A trial's moves replace it unless it works and takes no more moves. They never replace a working solution with a longer or a broken one.
-14. What the workshop offers for a link is the plan as it's drawn, with moves that solve it: the foreman's if he has any, and otherwise yours. If those moves work, it does offer them. Writing that into a link and reading it back are only tested.
+13. Your solution works exactly when its moves, as you made them, fill the last bay before any is refused. Shortened, it never counts more moves than you made as far as that, and it fills the last bay with its last move. That's because the shorter moves are replayed each time, and yours would stand in if they failed. Which pushes and walks they have is only tested. A trial's moves replace your solution unless it works and counts no more. They never replace a working one with one that counts more or is broken.
+14. What the workshop offers for a link is the plan as it's drawn, with moves that solve it: the foreman's if he has any, and otherwise yours, shortened. If those moves work, it does offer them. Yours open with their count as par. Writing that into a link and reading it back are only tested.
 15. A change to one draft leaves every other as it was, and the list is never empty. Redrawing or renaming a draft leaves its solution whole. After a change, an Undo or a Redo, one press of the opposite button gives back the very same drafts. Turning clicks into changes, saving them and sharing them between tabs are only tested.
 
 **Where the proofs stop.** They cover calls that return, so they don't rule out a panic or a search that never ends. They take the grid's geometry, such as which way is up, as given. They start from a cellar, and not from the plan or link that it was read from, and they end before the page, which has to pass them the right values and show their answers. Nothing proves that the solver reaches a verdict. In a large, open cellar it may give up, and says so.
@@ -71,6 +71,7 @@ These are **only tested**:
 - Nor does it give up in a numbered cellar, wherever the player has got to. A test counts all the positions that it could meet.
 - In small cellars, a hint is on a shortest way and ends at the next push, and the way back is no longer than it has to be. Where the solver gives up, it may be longer, and if it's more than the 1,000 moves that Undo remembers, it leads to the start. In a linked cellar, hints follow the link's solution for as long as the player does.
 - A walking route is a shortest one, and pushes nothing.
+- A shortened solution has your pushes and the shortest walks, or else no more waiting than lands each block as yours did. In over 3,000 random solutions, it agrees with a search of the model.
 - Each numbered cellar's par is the fewest moves possible, which a test has the solver confirm.
 - Each numbered cellar's tip is true of its solution, as rules/tips.tests reads it.
 - The generator finds a cellar for each seed that was tried, with a solution that skates and spends a spare block.
@@ -96,7 +97,7 @@ The choice of sound for a move is tested, but how it sounds isn't.
 
 | In site/src | What's there |
 |-|-|
-| rules/ | The game, with no vars or views. Start with ice.stet, cellar.stet and puzzle.stet, which have the claims about play. Those about the workshop are in drafts.stet, history.stet and own_solution.stet. The solver's proof is in proofs/solver.stet, and rests on supply.stet, fingerprint.stet and likeness.stet |
+| rules/ | The game, with no vars or views. Start with ice.stet, cellar.stet and puzzle.stet, which have the claims about play. Those about the workshop are in drafts.stet, history.stet and own_solution.stet, which checks what walks.stet proposes. The solver's proof is in proofs/solver.stet, and rests on supply.stet, fingerprint.stet and likeness.stet |
 | picture/ | The SVG drawings |
 | play/ | The screen on which a cellar is played. A trial shares its bench.stet |
 | workshop/ | The editor, the list of drafts and trials |
