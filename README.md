@@ -44,25 +44,38 @@ Serve site/dist at the top of a site, with index.html for any path that isn't a 
 
 ## The rules
 
-These are **proved**, for every cellar and every move:
+These are **proved**, for every cellar and every move. The foreman is the game's solver.
+
+**Moving**
 
 1. A push removes exactly one layer from each block that moves, and none from any other.
 2. Sliding is decided by the floor as it was before the push. A block goes straight, crosses only wet squares, and stops on a wet one only if something's in its way. It never passes through or overtakes another block, unless that one has melted away.
 3. A push moves the whole row of touching blocks, and nothing else. A move is refused exactly when the porter or a block in that row doesn't fit the next square, or the row has a delivered block. A refused move changes nothing.
 4. A push wets each block's path, from where it stood to where it stops. Every move takes all other water one move nearer to dry.
 5. A bay holds only a block of its marked size, and that block never moves again. A cellar is solved exactly when every bay has one.
-6. No block larger than 2 is ever under a shelf, and nor is the porter. Nothing is in a wall, or shares a square.
+6. No block larger than 2 is ever under a shelf, and the porter never is. Nothing is in a wall, or shares a square.
 7. Two cellars that look alike still do after the same move, however they came about.
-8. **Every cellar is issued with a replayed solution.** The replay runs each time one is opened, whether it's numbered, generated or from a link. A `Puzzle`, the only thing that can be played outside a trial, is made exactly when the cellar starts unsolved, no move of the solution is refused, and every bay ends up filled. It keeps that solution as far as the move that fills the last bay, and no farther.
-9. An attempt's cellar is always where its counted moves lead from its start. One that's resumed has all of its saved moves, unless one is refused or they finish the cellar, and then it has none. Its forecast has just the places where the next push could leave a block.
-10. A solution that the solver finds works, and no shorter one does. If the solver, a hint or the workshop finds that a cellar can't be finished, or that too much ice has melted, it can't be.
-11. Following a hint leaves the cellar solvable. So does going back as many moves as it says. That keeps every move that followed the issued solution, and if the solver can tell which move lost the cellar, every move before that one.
-12. Recording a win keeps the better of it and the earlier result, and changes no other cellar's. Moves earn the stars that are given above.
-13. Your solution works exactly when its moves, as you made them, fill the last bay before any is refused. Shortened, it never counts more moves than you made as far as that, and it fills the last bay with its last move. That's because the shorter moves are replayed each time, and yours would stand in if they failed. Which pushes and walks they have is only tested. A trial's moves replace your solution unless it works and counts no more. They never replace a working one with one that counts more or is broken.
-14. What the workshop offers for a link is the plan as it's drawn, with moves that solve it: the foreman's if he has any, and otherwise yours, shortened. If those moves work, it does offer them. Yours open with their count as par. Writing that into a link and reading it back are only tested.
-15. A change to one draft leaves every other as it was, and the list is never empty. Redrawing or renaming a draft leaves its solution whole. After a change, an Undo or a Redo, one press of the opposite button gives back the very same drafts. Turning clicks into changes, saving them and sharing them between tabs are only tested.
 
-**Where the proofs stop.** They cover calls that return, so they don't rule out a panic or a search that never ends. They take the grid's geometry, such as which way is up, as given. They start from a cellar, and not from the plan or link that it was read from, and they end before the page, which has to pass them the right values and show their answers. Nothing proves that the solver reaches a verdict. In a large, open cellar it may give up, and says so.
+**Playing**
+
+8. **Every cellar is issued with a replayed solution.** Outside a trial, a cellar opens exactly when it starts unsolved, no move of its solution is refused, and every bay ends up filled. That's checked each time one is opened, whether it's numbered, generated or from a link. The solution is kept only as far as the move that fills the last bay.
+9. The cellar that you're playing is always where your counted moves lead from its start. When you come back to it, it has all of your saved moves. If one of them is refused, or they finish it, it starts afresh.
+10. The outlines are just the places where your next push could leave a block.
+11. A solution that the foreman finds works, and no shorter one does. If you're told that a cellar can't be finished, or that too much ice has melted, it really can't be. He may give up instead, as he does in some large, open cellars.
+12. Following a hint leaves the cellar solvable. That it also brings you nearer to a win is only tested.
+13. Going back as far as a hint says leaves the cellar solvable. If the foreman can tell which move lost it, you keep every move before that one. If he can't, you keep at least those before your first step that differs from the issued solution, which may be none.
+14. Recording a win keeps the better of it and the earlier result, and changes no other cellar's. Par or fewer moves earn three stars, up to half as many again earn two, and more earn one.
+
+**The workshop**
+
+15. Your solution works exactly when its moves, as you made them, fill the last bay before any is refused.
+16. Shortened, it takes no more moves than you took to fill the last bay, and its last move fills that bay. That's checked each time by a replay, and your own moves stand in if the shorter ones fail. That it has your pushes, and leaves any wandering out, is only tested.
+17. A trial whose moves work becomes your solution, unless the one that you have works and counts no more. No trial replaces a working solution with a longer or a broken one.
+18. A link is offered for the draft as it's drawn, with moves that solve it. They're the foreman's if he has any, and otherwise yours, shortened. If he has reported and those moves work, there is a link. With your moves, its par is their count.
+19. A change to one draft leaves every other as it was, and the list is never empty. Redrawing or renaming a draft keeps every move of its solution, though they may stop working.
+20. One Undo takes back a change or a Redo, and one Redo takes back an Undo, to the very same drafts. That holds only while the workshop still has its Undo: another tab's change drops it, and a full browser may not save it.
+
+**Where the proofs stop.** They end before the page. So these are only tested: turning keys and clicks into moves and changes, drawing the answers, writing and reading links and plans, saving, and sharing between tabs. The proofs also take the grid's geometry, such as which way is up, as given, and they don't rule out a crash or a search that never ends.
 
 These are **only tested**:
 
