@@ -31,3 +31,38 @@ README.md allows each of these, but each could hurt a player. Plans are written 
 
 - A hand-written link is filed by how its plan is spaced. Win `/shared?plan=@3.a%20....&drying=4&solution=RR`, and the same link with `%0A` for `%20` shows no best. The workshop never writes such a link.
 - On an upright touch phone 320 pixels wide, the page is 333 wide, and the end of "Workshop" in the top bar is off the screen.
+
+## 2027-01-09, a second review, of 8ce9c54
+
+**One bug found,** in the outlines. There are also two gaps for the owner to decide, and three blemishes.
+
+### The bug: an outline says 0 where a block will survive
+
+Push a row whose front block has size 1, so that it melts away and the block behind skates to the same square.
+
+- **Input.** Open `/random/2`, play RUUUULLDLDLLUU, and look at the outline on column 7, row 1.
+- **Right answer.** It should show a 3, since the next push, to the right, leaves a block of size 3 there. README.md says that an outline shows where a push would end, and lets its number go missing only under a shelf.
+- **What it did.** The only number that can be seen is 0, so the push looks as if it would melt the ice that the order needs. Yet Hint says "Push right.", and RRRRR then wins at par.
+
+Cellar 9 does the same after DLLUULLLDDRR, on column 6, row 3. The smallest case is `/shared?plan=@42.....%20......2a&drying=4&solution=DRRRRRR` after R, which shows 0 where a 2 lands. Its mirror image, `/shared?plan=.....24@%20a2......&drying=4&solution=DLLLLLL` after L, shows the 2. The page's text has both numbers, so look at a screenshot.
+
+### What was tried
+
+The released page was played in Chromium, where the first review hadn't looked.
+
+- **Hints and the foreman.** In 72 small random cellars, played with Undo, Restart and reloads, 364 hints, 17 presses of Go back and every report agreed with a search written for this review. The slowest hint, in a lost 10 by 10 room, took 5 s. Repeated hints and edits didn't pile up.
+- **The page's own generator,** which is Wasm. All 60 pinned seeds gave their cellars, each with the fewest moves as par. Daily followed the local date in four time zones.
+- **Upgrades.** Results, unfinished moves, drafts and Undo that were saved by builds of ed904cd and 6678165 opened in today's. A solution of 42 moves became 28.
+- **Input.** Taps at eight window sizes, keys in and after a dialog, the replay's controls, a name typed through an IME, and links with tracking tags added.
+- **Interruptions.** A lost connection and its return, Back and Forward between random cellars, and coming back to 5,000 moves.
+
+### For the owner to decide
+
+1. **Should Ctrl+Z in the workshop be its Undo?** Type "mine" as the name, put a wall at (1, 1), and press Ctrl+Z. The wall stays, and the draft becomes "Untitled", since the browser undoes the typing. The Undo button brings the name back. Ctrl+Z does undo a move in play, and the help lists Z as Undo, but Z does nothing in the workshop.
+2. **Should a forgotten tab save over a longer attempt?** Open cellar 14 in two tabs, make 20 moves in one, and then one move in the other. Reload the first, and it has only that one move. README.md gives this limit, and TICKET.md lets it stand.
+
+### Blemishes
+
+- If a new build replaces the site under an open tab, Daily says to check the connection, and Try again doesn't help.
+- On a Cyrillic keyboard, the key in D's place doesn't move the porter. The arrows do.
+- A name of 39 letters and a flag is cut through the flag, and ends in a stray 🇫.
