@@ -1,4 +1,4 @@
-import test_tabs { open_tab }
+import test_tabs { becomes_true, css, open_tab }
 import ../reading { drawn, move_count, play, status, text_of }
 
 with test_tabs
@@ -85,6 +85,31 @@ test "a row's forecast has an outline for each block, and hides none of them" {
   tab = open_tab("/cellars/7")
   play(tab, "U")
   expect drawn(tab, "landing") == ["2,1 4", "3,1 3"] and text_of(tab, ".tucked") == "4"
+}
+
+test "where one block melts away and another stays, the one outline has the size of that one" {
+  set_time_limit(2m)
+  (address, letters, outline) = each(
+    ("/random/2", "RUUUULLDLDLLUU", "6,0 3"),
+    ("/cellars/9", "DLLUULLLDDRR", "5,2 3"),
+    ("/shared?plan=@..%204..%202..%20...%20...%20.2a&drying=4&solution=DRDDDLDR", "D", "0,4 2"),
+  )
+
+  tab = open_tab(address)
+  expect becomes_true(1m, () => tab.is_visible(css("#board")))
+  play(tab, letters)
+  expect drawn(tab, "landing") == [outline]
+}
+
+test "so does an outline in the corner of a square that's taken" {
+  tab = open_tab("/shared?plan=@42.5...%20......2a&drying=4&solution=DRRRRRR")
+  play(tab, "R")
+  expect drawn(tab, "landing") == ["4,0 2", "5,0 4"] and text_of(tab, ".tucked") == "2"
+}
+
+test "an outline says 0 where a block melts away and none stays" {
+  tab = open_tab("/shared?plan=@1...%20...2a&drying=4&solution=DRRR")
+  expect drawn(tab, "landing") == ["2,0 0"]
 }
 
 test "a shelf explains what it stops, and shows what's under it" {
