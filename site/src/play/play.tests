@@ -1,3 +1,4 @@
+import random
 import test_tabs { becomes_true, css, open_tab }
 import ../reading { drawn, move_count, play, status, text_of }
 
@@ -110,6 +111,26 @@ test "so does an outline in the corner of a square that's taken" {
 test "an outline says 0 where a block melts away and none stays" {
   tab = open_tab("/shared?plan=@1...%20...2a&drying=4&solution=DRRR")
   expect drawn(tab, "landing") == ["2,0 0"]
+}
+
+test "whatever row is pushed, each outline has the size that's then on its square, or else 0" {
+  set_time_limit(2m)
+  var rng = random.new(each(0..2))
+  tab = open_tab("/cellars")
+  tab.click("Turn sound off")
+  for _ in 0..10 {
+    row = List.filled_by(5, _ => "1122347~~."[rng.below(10)]).utf8_lossy()
+    tab.visit("/shared?plan=@{row}....%20.2a.......&drying=4&solution=DR")
+    for _ in 0..4 {
+      outlines = drawn(tab, "landing")
+      play(tab, "R")
+      blocks = drawn(tab, "block")
+      for outline in outlines {
+        square = outline.cut(' ').0
+        expect outline == (blocks.first_where(it => it.starts_with(square)) else "{square} 0")
+      }
+    }
+  }
 }
 
 test "a shelf explains what it stops, and shows what's under it" {

@@ -1,7 +1,7 @@
 // One try at a cellar: the moves so far, and where they've led.
 import ./cellar { Cellar }
 import ./grid { Direction }
-import ./ice { Block, Obstacle }
+import ./ice { Block, Obstacle, is_occupied }
 import ./puzzle { reached, replay }
 
 pub type Attempt {
@@ -43,18 +43,24 @@ pub fn Attempt.move(edit self, direction: Direction) fails Obstacle {
   @moves.push(direction)
 }
 
-// Whether a move in this direction would bring a block to `landing`.
+// Whether a move in this direction would bring a block to the landing's square, and leave a block
+// of its size there, or none if that's 0.
 spec fn would_land(landing: Block, direction: Direction, cellar: Cellar) -> Bool {
   cellar.moved(direction) is some(next)
-    and any i, block in next.blocks { block == landing and block != cellar.blocks[i] }
+    and (any i, block in next.blocks { block.at == landing.at and block != cellar.blocks[i] })
+    and if landing.size == 0 { not is_occupied(next.blocks, landing.at) } else { next.blocks.has(landing) }
 }
 
-// Where each block would end up, for every push that the porter could make now.
+// Each square where a block would stop, with what's left on it, for every push that the porter
+// could make now.
 pub fn Attempt.forecast(self) -> List<Block> {
   claim every landing: Block {
     result.has(landing)
       == any direction in Direction.all { would_land(landing, direction, @cellar) }
   }
+
+  // No outline hides another.
+  claim result.all_distinct(landing => landing.at)
 
   var landings = List<Block>()
   for direction in Direction.all {
