@@ -2,7 +2,7 @@
 
 A crate puzzle in a warm cellar. Every push melts a layer off a block and leaves a wet trail that other blocks skate on, so you spend some of the ice to get the rest to its bays at just the right size.
 
-- **Play** with the arrow keys or WASD, by swiping, or by tapping a square. Z undoes, Y redoes and R restarts. A dashed outline shows where a push would end. A block under a shelf has the only size on its square, so an outline there has no number.
+- **Play** with the arrow keys or WASD, by swiping, or by tapping a square. Z undoes, Y redoes and R restarts. A dashed outline shows where a push would end, with the size that it leaves on that square, or 0 if it leaves nothing. A block under a shelf has the only size on its square, so an outline there has no number.
 - **Cellars** has twenty, of which the first eight teach the game. **Daily** and **Random** make new ones.
 - **Hint** (H) shows the way to the next push, or takes you back to before the cellar was lost. **Solution** plays the whole thing.
 - **Workshop** lets you draw cellars of your own, try them, and send them as links. **Edit a copy** takes any cellar there.
@@ -60,7 +60,7 @@ These are **proved**, for every cellar and every move. The foreman is the game's
 
 8. **Every cellar is issued with a replayed solution.** Outside a trial, a cellar opens exactly when it starts unsolved, no move of its solution is refused, and every bay ends up filled. That's checked each time one is opened, whether it's numbered, generated or from a link. The solution is kept only as far as the move that fills the last bay.
 9. The cellar that you're playing is always where your counted moves lead from its start. When you come back to it, it has all of your saved moves. If one of them is refused, or they finish it, it starts afresh.
-10. The outlines are just the places where your next push could leave a block.
+10. The outlines are just the squares where your next push could bring a block to a stop, and no square has two. Each has the size of the block that the push leaves there, or 0 if it leaves none.
 11. A solution that the foreman finds works, and no shorter one does. If you're told that a cellar can't be finished, or that too much ice has melted, it really can't be. He may give up instead, as he does in some large, open cellars.
 12. Following a hint leaves the cellar solvable. That it also brings you nearer to a win is only tested.
 13. Going back as far as a hint says leaves the cellar solvable. If the foreman can tell which move lost it, you keep every move before that one. If he can't, you keep at least those before your first step that differs from the issued solution, which may be none.

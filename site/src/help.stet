@@ -13,7 +13,7 @@ pub view Help(on.close) {
     <p>"Fill every bay with a block of exactly its size. Any other block is yours to spend."</p>
     <div class="lessons">
       <Lesson plan="@4..a" moves="RRR" title="Each push melts a layer.">
-        "On dry stone, a block goes one square. A dashed outline shows where it would stop."
+        "On dry stone, a block goes one square. A dashed outline shows where it would stop, and the size that would be left there."
       </Lesson>
       <Lesson plan="@4~~." moves="R" title="Ice skates on water.">
         "It goes on to the first dry square, unless something's in the way."

@@ -43,12 +43,17 @@ pub fn Attempt.move(edit self, direction: Direction) fails Obstacle {
   @moves.push(direction)
 }
 
-// Whether a move in this direction would bring a block to the landing's square, and leave a block
-// of its size there, or none if that's 0.
+// Whether the square has a block of this size, or has none if that's 0.
+spec fn is_left_in(cellar: Cellar, landing: Block) -> Bool {
+  if landing.size == 0 { return not is_occupied(cellar.blocks, landing.at) }
+  cellar.blocks.has(landing)
+}
+
+// Whether a move in this direction would bring a block to the landing's square, and leave its size.
 spec fn would_land(landing: Block, direction: Direction, cellar: Cellar) -> Bool {
   cellar.moved(direction) is some(next)
-    and (any i, block in next.blocks { block.at == landing.at and block != cellar.blocks[i] })
-    and if landing.size == 0 { not is_occupied(next.blocks, landing.at) } else { next.blocks.has(landing) }
+    and is_left_in(next, landing)
+    and any i, block in next.blocks { block.at == landing.at and block != cellar.blocks[i] }
 }
 
 // Each square where a block would stop, with what's left on it, for every push that the porter
@@ -62,20 +67,32 @@ pub fn Attempt.forecast(self) -> List<Block> {
   // No outline hides another.
   claim result.all_distinct(landing => landing.at)
 
-  var landings = List<Block>()
-  for direction in Direction.all {
-    next = @cellar.moved(direction) else continue
-    spec earlier_landings = landings
-    for i, block in next.blocks {
-      invariant every landing: Block {
-        landings.has(landing)
-          == (earlier_landings.has(landing)
-            or any j in 0..i { next.blocks[j] == landing and landing != @cellar.blocks[j] })
-      }
+  Direction.all.flat_map(direction => landings(direction, @cellar))
+}
 
-      if block != @cellar.blocks[i] and not landings.has(block) { landings.push(block) }
-    }
+fn landings(direction: Direction, cellar: Cellar) -> List<Block> {
+  claim every landing: Block {
+    result.has(landing) == would_land(landing, direction, cellar)
   }
 
-  landings
+  claim result.all_distinct(landing => landing.at)
+  claim every landing in result { landing.at.is_ahead_of(cellar.porter, direction) }
+
+  next = cellar.moved(direction) else return []
+  var found = List<Block>()
+  for i, block in next.blocks {
+    invariant found.all_distinct(landing => landing.at)
+    invariant every landing: Block {
+      found.has(landing)
+        == (is_left_in(next, landing) and any j in 0..i {
+          next.blocks[j].at == landing.at and next.blocks[j] != cellar.blocks[j]
+        })
+    }
+
+    // A block may stop where the one in front of it has melted away.
+    landing = next.block_at(block.at) else block
+    if block != cellar.blocks[i] and not found.has(landing) { found.push(landing) }
+  }
+
+  found
 }
