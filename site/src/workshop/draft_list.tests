@@ -91,6 +91,29 @@ test "another tab's switch doesn't move this one or drop its Undo, but a change 
   expect listed(first) == ["Untitled", "Untitled", "[Untitled]"] and first.is_disabled("Undo")
 }
 
+test "a draft that's deleted in one tab can be brought back after a change in another" {
+  first = open_tab("/workshop")
+  first.click("New draft")
+  first.type("Name", "precious")
+  second = open_tab("/workshop")
+  first.click("Delete draft")
+  put(second, "Wall", 1, 1)
+  first.click("Undo")
+  expect marks(first) == sample and marks(second) == sample
+  second.click("Undo")
+  expect listed(second) == ["Untitled", "[precious]"]
+  expect listed(first) == ["[Untitled]", "precious"]
+  first.click("Redo")
+  for tab in [first, second] {
+    expect listed(tab) == ["[Untitled]"]
+    tab.reload()
+  }
+
+  either = each(first, second)
+  either.click("Undo")
+  expect listed(either) == ["Untitled", "[precious]"]
+}
+
 test "a draft that was cleared before there was a list is the first, and two tabs add to that" {
   first = open_tab("/cellars")
   store_old_draft(first, "....... ....... ....... .......", earlier: [sample_plan])
