@@ -1,4 +1,4 @@
-// The workshop's promises, held up to two tabs that take turns at random.
+// The workshop's promises, held up to tabs that take turns at random.
 import json
 import random { Rng }
 import test_tabs { BrowserTab, css, open_tab }
@@ -80,5 +80,51 @@ test "what's done to a draft in either tab leaves the others alone, and one pres
     tab.click("Redo")
     expect saved(tab) == after
     if rng.below(3) == 0 { expect_link_to_open(tab) }
+  }
+}
+
+test "all tabs share one Undo and Redo, and each keeps its draft while another works" {
+  set_time_limit(3m)
+  var rng = random.new(each(0..8))
+  tabs = [open_tab("/workshop"), open_tab("/workshop"), open_tab("/workshop")]
+  tabs[0].click("Turn sound off")
+
+  // These are all the lists of drafts that Undo and Redo can reach.
+  var timeline: List<List<Draft>> = [saved(tabs[0])], now = 0
+  for _ in 0..40 {
+    (tab, were_open) = (tabs[rng.below(3)], tabs.map(it => open_draft(it).id))
+    before = copy timeline[now]
+    match rng.below(8) {
+      0 | 1 if now > 0 => {
+        tab.click("Undo")
+        now -= 1
+      }
+      2 | 3 if now < timeline.size - 1 => {
+        tab.click("Redo")
+        now += 1
+      }
+      4 => tab.reload()
+      else => {
+        carry_out(Deed.all[rng.below(Deed.all.size)], tab, edit rng)
+        if saved(tab) != before {
+          timeline = timeline[..now + 1] + [saved(tab)]
+          now += 1
+        }
+      }
+    }
+
+    after = timeline[now]
+    expect saved(tab) == after
+    if after.first_where(draft => not before.has(draft)) is some(concerned) {
+      expect open_draft(tab) == concerned
+    }
+
+    for i, other in tabs {
+      expect other.is_enabled("Undo") == (now > 0)
+      expect other.is_enabled("Redo") == (now < timeline.size - 1)
+      if other != tab and after.any(draft => draft.id == were_open[i]) {
+        expect open_draft(other).id == were_open[i]
+      }
+    }
   }
 }
