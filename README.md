@@ -29,7 +29,7 @@ Serve site/dist at the top of a site, with index.html for any path that isn't a 
 - **A wait that it needs stays in.** Shorter walks leave the floor wetter, so a block may skate where yours stopped. If the shortest walks then don't solve the cellar with your pushes, or take more moves than you made, every block has to land where it did for you. The porter still takes shortest walks, but paces to and fro where a trail has to dry, for as few moves as he can. No walk is then longer than yours.
 - **Play it** and **Copy link** appear once the foreman has reported, if he solved the draft or your solution works. The link carries his solution if he has one, and otherwise yours, shortened.
 - **A name** is any text, without spaces at its ends, cut to 40 characters. It goes in the link and heads the cellar. A linked cellar's results and unfinished moves are filed by its drawing and drying time, whatever its name.
-- **Undo** and **Redo** are for the whole workshop. One press takes back an edit, a kept solution, a whole rename, or a new, copied or deleted draft, and shows that draft if it still exists. They reach 1,000 changes, and outlast a reload or a closed tab. An open workshop drops them when another tab changes a draft, but switching drafts isn't a change. If the browser is short of room, the drafts come first, and only the nearest changes are kept, or none.
+- **Undo** and **Redo** are for the whole workshop, and all tabs share them. One press takes back the latest change, whichever tab made it: an edit, a kept solution, a whole rename, or a new, copied or deleted draft. That tab shows the draft if it still exists. The others keep their open draft, or go to the first if it's gone, and stay there. Switching drafts isn't a change, and another tab's change ends a rename. Undo and Redo reach 1,000 changes, and outlast a reload or a closed tab. If the browser is short of room, the drafts come first, and only the nearest changes are kept, or none.
 
 ## Limits
 
@@ -40,7 +40,7 @@ Serve site/dist at the top of a site, with index.html for any path that isn't a 
 - A name's 40 characters are Unicode's code points, so a flag or a letter with a separate accent counts as two.
 - Drafts stay in one browser, and share its 5 MB or so. A change that the page says it couldn't save lasts only until a reload, or until another tab saves one.
 - A browser has no lock on its storage, so if two tabs change drafts within a few milliseconds, one change may be lost. One that's killed can lose the last minute of saves.
-- A tab that still has the page from before there was a list goes on saving its one draft. Once the list has been changed, what's drawn there no longer reaches it.
+- A tab that still has the page from before there was a list goes on saving its one draft. Once the list has been changed, what's drawn there no longer reaches it. A change in a tab that has that page, or any other from before Undo was shared, may still drop Undo.
 
 ## The rules
 
@@ -73,7 +73,7 @@ These are **proved**, for every cellar and every move. The foreman is the game's
 17. A trial whose moves work becomes your solution, unless the one that you have works and counts no more. No trial replaces a working solution with a longer or a broken one.
 18. A link is offered for the draft as it's drawn, with moves that solve it. They're the foreman's if he has any, and otherwise yours, shortened. If he has reported and those moves work, there is a link. With your moves, its par is their count.
 19. A change to one draft leaves every other as it was, and the list is never empty. Redrawing or renaming a draft keeps every move of its solution, though they may stop working.
-20. One Undo takes back a change or a Redo, and one Redo takes back an Undo, to the very same drafts. That holds only while the workshop still has its Undo: another tab's change drops it, and a full browser may not save it.
+20. One Undo takes back a change or a Redo, and one Redo takes back an Undo, to the very same drafts. That holds only while the workshop still has its Undo, which a full browser may not save. That it reaches 1,000 changes, and that all tabs share it, is only tested.
 
 **Where the proofs stop.** They end before the page. So these are only tested: turning keys and clicks into moves and changes, drawing the answers, writing and reading links and plans, saving, and sharing between tabs. The proofs also take the grid's geometry, such as which way is up, as given, and they don't rule out a crash or a search that never ends.
 
@@ -91,7 +91,7 @@ These are **only tested**:
 - A date, a number or a name goes on giving the same cellar, which matters because best results are filed under it. rules/pinned/ has all twenty numbered cellars and a sample of 60 generated ones, so a change that touches only other seeds would get past it. If a pinned cellar ever changes, the generator is mended and the pin stays.
 - If no worker can be started, as when the connection has gone, hints and the workshop still work, and Daily and Random offer to try again.
 - At 800 by 360, 844 by 390 and 667 by 375, a cellar, its status line and its controls fit the window, and so do the replay and the panel after a win. That's measured for every numbered cellar, whose squares are at least 32 pixels wide, for a few extreme linked ones, and for a trial.
-- Whatever is done in the workshop, in either of two tabs, it changes no other draft and one more press takes it back, even after a reload. A tab that has missed another's change doesn't save over it.
+- Whatever is done in the workshop, in either of two tabs, it changes no other draft and one more press takes it back, even after a reload. A tab that has missed another's change doesn't save over it, and its Undo takes that change back. In three tabs that take turns at random, Undo and Redo go through one line of changes, and no tab is moved off a draft that still exists.
 - The workshop's links open as their drafts, a copy is the cellar that it was made from, and names are trimmed and cut.
 - The one draft of an older page opens as the first in the list, with its Undo and Redo.
 - Undo, redo and restart, keeping results and moves in the browser, and what the page draws and says.

@@ -37,7 +37,7 @@ pub view Help(on.close) {
       "Try it plays your draft, with no par or hints, and your shortest win is kept as your solution. "
       "It's counted and sent without your wandering: the porter makes your pushes and takes a shortest walk to each, but still waits where a trail has to dry. "
       "You get a link to send once the foreman has reported, if he solved it or your solution works. "
-      "Undo there takes back any change to any draft, even deleting it."
+      "Undo there takes back any change to any draft, even deleting it, whichever tab made it."
     </p>
     <shortcuts.Sheet class="keys" commands={tool_keys}/>
   </Panel>

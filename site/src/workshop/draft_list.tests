@@ -80,7 +80,7 @@ test "Undo and Redo show the draft that they change, and switching is no step fo
   expect listed(tab) == ["Untitled", "Untitled", "[Untitled]"]
 }
 
-test "another tab's switch doesn't move this one or drop its Undo, but a change drops it" {
+test "another tab's switch or change doesn't move this one, or drop its Undo" {
   (first, second) = (three_drafts(), open_tab("/workshop"))
   second.click(entry(1))
   first.click("Cellars")
@@ -88,7 +88,26 @@ test "another tab's switch doesn't move this one or drop its Undo, but a change 
   second.click(entry(2))
   expect listed(first) == ["Untitled", "Untitled", "[Untitled]"] and first.is_enabled("Undo")
   second.click("Clear")
-  expect listed(first) == ["Untitled", "Untitled", "[Untitled]"] and first.is_disabled("Undo")
+  expect listed(first) == ["Untitled", "Untitled", "[Untitled]"] and first.is_enabled("Undo")
+}
+
+test "a tab whose draft another has deleted stays on the first, even once that's undone" {
+  (first, second) = (three_drafts(), open_tab("/workshop"))
+  second.click("Delete draft")
+  second.click("Undo")
+  expect listed(first) == ["[Untitled]", "Untitled", "Untitled"]
+  expect listed(second) == ["Untitled", "Untitled", "[Untitled]"]
+}
+
+test "another tab's change ends a rename, and each is a step" {
+  (first, second) = (open_tab("/workshop"), open_tab("/workshop"))
+  first.type("Name", "Old")
+  put(second, "Wall", 1, 1)
+  first.type("Name", "New")
+  second.click("Undo")
+  expect first.value("Name") == "Old" and marks(first) == [wall] + sample
+  second.click("Undo")
+  expect first.value("Name") == "Old" and marks(first) == sample
 }
 
 test "a draft that's deleted in one tab can be brought back after a change in another" {
@@ -153,11 +172,24 @@ test "a tab that missed another's change doesn't save over it" {
     other.click("Clear")
   })
 
-  button = each("Undo", "New draft", "Delete draft", "Column 1, row 1: Stone")
+  button = each("New draft", "Delete draft", "Column 1, row 1: Stone")
   tab.click(button)
   tab.reload()
   tab.click(entry(1))
   expect marks(tab) == []
+}
+
+test "a tab that missed another's changes undoes the latest, even if they left the drafts alike" {
+  tab = three_drafts()
+  walls = each(1, 2)
+  behind_the_back_of(tab, other => {
+    other.click(entry(1))
+    for _ in 0..walls { put(other, "Wall", 1, 1) }
+  })
+
+  tab.click("Undo")
+  expect listed(tab) == ["[Untitled]", "Untitled", "Untitled"]
+  expect marks(tab) == if walls == 1 { sample } else { [wall] + sample }
 }
 
 test "what's meant for a draft that another tab has deleted isn't done to a different one" {

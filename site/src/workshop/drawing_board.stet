@@ -16,7 +16,8 @@ const open_key = "open draft"
 
 // Before there was a list there was this one draft, which stands in until a list has been saved.
 live older = storage.slot("draft", only_draft.Draft {}, on.outside_change: catch_up())
-live saved = storage.slot("drafts", Drafts(sample), on.outside_change: drop_history())
+live saved = storage.slot("drafts", Drafts(sample), on.outside_change: follow_history())
+live history_watch = storage.watch(saved_history.storage_key, on.outside_change: catch_up())
 
 pub live drafts = @saved.found else @older.value.listed()
 var history = History { drafts: @drafts }
@@ -107,20 +108,33 @@ pub fn resume() {
   if @open_id is none { @open_id = Storage.get(:local, open_key)?.to_int() }
   show(@open.id)
 
-  // If this tab has a history already, it may reach farther than the browser had room for.
-  if @can_undo or @can_redo { return }
-  if saved_history.load(@drafts) is some(history) { @history = history }
+  // Until there's a list, Undo is the one that an older page left.
+  if @saved.found is none and saved_history.load(@drafts) is some(history) { @history = history }
+}
+
+// If another tab has deleted this one's draft, this one stays on the draft that it shows instead,
+// even once the deletion is undone.
+pub fn stay_on_open_draft() {
+  if @open_id is not none { @open_id = @open.id }
 }
 
 // A tab that was frozen may not have heard of another's changes, and mustn't save over them.
 fn catch_up() {
   @saved.read_again()
-  if @history.drafts != @drafts { drop_history() }
+  follow_history()
 }
 
-fn drop_history() {
+// Takes up the Undo and Redo that another tab has saved. Until one has, this tab keeps its own,
+// which may reach farther than the browser had room for.
+fn follow_history() {
+  is_behind = @history.drafts != @drafts
+  if not is_behind and not saved_history.has_changed_elsewhere() { return }
+
+  // Until there's a list, any change is an older page's, which shares no Undo with an open tab.
+  shared = if @saved.found is none { none } else { saved_history.load(@drafts) }
+  if shared is none and not is_behind { return }
   finish_name()
-  @history = History { drafts: @drafts }
+  @history = shared else History { drafts: @drafts }
 }
 
 // Where a draft is in the newest list, or none if another tab has deleted it.

@@ -19,6 +19,12 @@ view Workshop() at "/workshop" {
 
   task resume { drawing_board.resume() }
 
+  task stay_on_open_draft {
+    restart on drawing_board.open.id
+
+    drawing_board.stay_on_open_draft()
+  }
+
   <Shell name="The workshop">
     <main class="bench">
       <Heading above="The workshop" name="Build a cellar for a friend"/>

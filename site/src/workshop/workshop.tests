@@ -41,12 +41,14 @@ test "undo brings back what a resize cut off, and the draft outlasts a reload" {
   expect drawn(tab, "block") == ["1,1 4", "4,1 2", "6,3 9"]
 }
 
-test "undo can't erase what another tab has drawn" {
+test "undo takes back what another tab has drawn first, and nothing else with it" {
   (first, second) = (open_tab("/workshop"), open_tab("/workshop"))
   put(first, "Shelf", 1, 1)
   expect first.is_enabled("Undo")
   put(second, "Shelf", 2, 1)
-  expect first.is_disabled("Undo") and drawn(first, "shelf") == ["0,0 ≤2", "1,0 ≤2"]
+  expect drawn(first, "shelf") == ["0,0 ≤2", "1,0 ≤2"]
+  first.click("Undo")
+  expect drawn(first, "shelf") == ["0,0 ≤2"] and drawn(second, "shelf") == ["0,0 ≤2"]
 }
 
 // Another version of the page may have allowed a larger plan, or had other marks.
@@ -207,6 +209,21 @@ test "if nothing can be saved, the page says so, and the saved draft keeps its h
   put(tab, "Shelf", 1, 1)
   expect tab.is_visible(unsaved_notice)
   tab.reload()
+  tab.click("Undo")
+  expect marks(tab) == sample
+}
+
+test "a tab keeps its Undo if another writes over the saved one, and changes no draft" {
+  tab = open_tab("/workshop")
+  tab.click("Clear")
+
+  // A tab that's short of room does so, and so does the page from before there was a list.
+  if each(false, true) {
+    tab.store(:local, "workshop history", "")
+  } else {
+    store_old_draft(tab, "2..", earlier: ["1.."])
+  }
+
   tab.click("Undo")
   expect marks(tab) == sample
 }
