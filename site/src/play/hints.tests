@@ -1,5 +1,5 @@
 import test_tabs { BrowserTab, css, open_tab, becomes_true }
-import ../reading { drawn, move_count, play, status }
+import ../reading { drawn, move_count, play, status, text_of }
 
 with test_tabs
 
@@ -51,14 +51,16 @@ test "a hint is withdrawn if the player undoes past where it was asked for" {
   expect status(tab).starts_with("Every push melts")
 }
 
-test "the way back is to the start, if that's farther than Undo remembers" {
+test "the way back keeps the good moves, even if it's farther than Undo remembers" {
   set_time_limit(2m)
   tab = open_tab("/")
   tab.click("Turn sound off")
   play(tab, "RRRR" + "LR".repeat(500))
   expect hint(tab) == "There's no way to finish from here. There still was 1,001 moves ago."
   tab.click("Go back")
-  expect move_count(tab) == 0
+  expect move_count(tab) == 3
+  tab.click("Undo")
+  expect move_count(tab) == 2
 }
 
 test "a hint's arrow points the way of the push" {
@@ -72,4 +74,38 @@ test "a hint's arrow points the way of the push" {
   tab = open_tab("/shared?{query}&drying=4")
   expect hint(tab).starts_with("Push ")
   expect tab.attribute(css(".nudge path"), "transform") == "rotate({angle})"
+}
+
+const big_link = "/shared?plan=@.........%20..........%20..9.....c.%20..........%20..........%20.c.....9..%20..........%20..9.....c.%20..........%20..........&drying=9&solution=DDRRRRRRRDRDDLLLLLLDLDRRRRRR"
+
+test "a hint knows a cellar on the issued solution, however the player got there" {
+  set_time_limit(3m)
+  tab = open_tab(big_link)
+  play(tab, "RDD")
+  expect hint(tab) == "Push right."
+  tab.click("Restart")
+  play(tab, "RL")
+  expect hint(tab) == "Go down, down, right, then push right."
+}
+
+test "so does the way back" {
+  set_time_limit(3m)
+  tab = open_tab(big_link)
+  play(tab, "RDDRRRRRURD")
+  expect hint(tab) == "There's no way to finish from here. There still was 3 moves ago."
+  tab.click("Go back")
+  expect move_count(tab) == 8 and hint(tab) == "Push right."
+}
+
+test "a hint leaves out the solution's pacing, which still counts for par" {
+  tab = open_tab("/shared?plan=.@3.a&drying=4&solution={"LR".repeat(613)}RR")
+  expect text_of(tab, "#par") == "1228" and hint(tab) == "Push right."
+  play(tab, "L")
+  expect hint(tab) == "Go right, then push right."
+}
+
+test "a wait stays in the hint for as long as water is drying" {
+  tab = open_tab("/shared?plan=.@4~.a&drying=4&solution=LRLRLRLRRRR")
+  expect text_of(tab, "#par") == "11"
+  expect hint(tab) == "Go left, right, left, right, then push right."
 }
