@@ -1,6 +1,7 @@
 // Works out a hint from wherever the player has got to.
 import ./cellar { Cellar }
 import ./grid { Direction }
+import ./likeness { look_alike }
 import ./puzzle { Puzzle, is_solvable, reached, solves, the_rest_solves }
 import ./solver { solve }
 
@@ -10,6 +11,13 @@ pub type Advice = go(List<Direction>) | go_back(moves: Int) | unsure
 // Whether the moves can all be made, and leave the cellar solvable.
 spec fn is_safe(moves: [Direction], cellar: Cellar) -> Bool {
   reached(cellar, moves) is some(next) and is_solvable(next)
+}
+
+// Whether the moves lead to a cellar that looks as it does at some point of the issued solution.
+spec fn end_on_the_solution(moves: [Direction], puzzle: Puzzle) -> Bool {
+  reached(puzzle.start, moves) is some(cellar) and any made in 0..=puzzle.solution.size {
+    reached(puzzle.start, puzzle.solution[..made]) is some(point) and look_alike(cellar, point)
+  }
 }
 
 // Whether the solver can finish from before this move, and rules out just the positions since.
@@ -36,9 +44,14 @@ pub fn advise(puzzle: Puzzle, played: [Direction], limit: Int) -> Advice {
   // The player is only told that there's no way to finish if that's so.
   claim if result is :go_back(_) { not is_safe(played, puzzle.start) }
 
-  // Going back keeps every move that followed the issued solution.
+  // On the issued solution there are always directions, however the player got there.
+  claim if end_on_the_solution(played, puzzle) { result is :go(_) }
+
+  // Going back keeps every move up to the last time that the cellar was on it.
   claim if result is :go_back(moves) {
-    played.size - moves >= played.common_prefix(puzzle.solution).size
+    every made in 0..=played.size {
+      if end_on_the_solution(played[..made], puzzle) { played.size - moves >= made }
+    }
   }
 
   // If the solver can tell which move lost the cellar, every move before that one is kept.

@@ -1,6 +1,7 @@
 import random
 import ./campaign { levels }
 import ./helpers { moves_of, plan_of, random_cellar }
+import ./model { Model }
 import ./puzzle { Proposal, issue, replay }
 
 fn advice_after(letters: Str, limit: Int = 10_000) -> Advice {
@@ -94,4 +95,61 @@ test "where the solver gives up, the way back still ends just before a position 
   }
 
   expect before_giving_up >= 20
+}
+
+// Up to this many random moves, which stop short of a win. `models` gains the position after each.
+fn wander(count: Int, edit moves: List<Direction>, edit models: List<Model>, edit rng: random.Rng) {
+  for _ in 0..rng.below(count + 1) {
+    direction = Direction.all[rng.below(4)]
+    next = models[moves.size].after(direction.letter[0]) else continue
+    if next.is_solved() { return }
+    moves.push(direction)
+    models.push(next)
+  }
+}
+
+fn positions(start: Model, moves: [Direction]) -> List<Model> {
+  var models = List.filled(1, start)
+  for made, direction in moves {
+    models.push(models[made].after(direction.letter[0]) else panic("a move was refused"))
+  }
+
+  models
+}
+
+// With so low a limit, the solver can do little more than see that too much has melted.
+test "on a solution that wanders, a hint follows it with no loops, and the way back returns to it" {
+  set_time_limit(2m)
+  var rng = random.new(5), by_other_steps = 0, loops_left_out = 0, ways_back = 0
+  for _ in 0..4000 {
+    (start, first_model) = random_cellar(12, edit rng)
+    var solution = List<Direction>(), wandered = List.filled(1, first_model)
+    wander(20, edit solution, edit wandered, edit rng)
+    partway = replay(start, solution) else panic("a move was refused")
+    :solvable(rest) = solve(partway, 10_000) else continue
+    puzzle = issue(start, solution + rest) else continue
+    course = positions(first_model, puzzle.solution)
+
+    var played = copy puzzle.solution[..rng.below(puzzle.par())]
+    var models = positions(first_model, played)
+    wander(12, edit played, edit models, edit rng)
+    advice = advise(puzzle, played, 1)
+    if course.find(models[played.size]) is some(point) {
+      :go(steps) = advice else panic("there's no hint on the solution")
+      way = positions(course[point], steps)
+      expect Set.of(way).size == way.size
+      expect every i in 1..way.size {
+        any j in 1..course.size { course[j - 1] == way[i - 1] and course[j] == way[i] }
+      }
+
+      expect way.find_where(model => model.ice != way[0].ice) == steps.size
+      if not puzzle.solution.starts_with(played) { by_other_steps += 1 }
+      if not puzzle.solution[point..].starts_with(steps) { loops_left_out += 1 }
+    } else if advice is :go_back(moves) {
+      expect not models[models.size - moves..].any(model => course.has(model))
+      ways_back += 1
+    }
+  }
+
+  expect by_other_steps >= 100 and loops_left_out >= 100 and ways_back >= 100
 }
