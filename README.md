@@ -5,6 +5,7 @@ A crate puzzle in a warm cellar. Every push melts a layer off a block and leaves
 - **Play** with the arrow keys or WASD, by swiping, or by tapping a square. Z undoes, Y redoes and R restarts. A dashed outline shows where a push would end, with the size that it leaves on that square, or 0 if it leaves nothing. A block under a shelf has the only size on its square, so an outline there has no number.
 - **Cellars** has twenty, of which the first eight teach the game. **Daily** and **Random** make new ones.
 - **Hint** (H) shows the way to the next push, or takes you back to before the cellar was lost. **Solution** plays the whole thing.
+- A cellar is **on the issued solution** when the porter, the blocks and every puddle's number are as they are at some point of it, however you got there. Hint then follows that solution, less any steps that only bring the cellar back to how it was. A wait stays in for as long as water is drying.
 - **Workshop** lets you draw cellars of your own, try them, and send them as links. **Edit a copy** takes any cellar there.
 
 Par earns three stars, and up to half as many moves again earns two. Your best results, your drafts and the moves in each half-played cellar stay in your browser, if it has room. A cellar that's played in two tabs keeps the moves of the one that moved last.
@@ -33,6 +34,7 @@ Serve site/dist at the top of a site, with index.html for any path that isn't a 
 
 ## Limits
 
+- Off the issued solution, a hint needs a search, and in a large, open cellar the foreman may give up. One puddle with another number is enough to be off it. Hint then tells you to restart, or Go back takes you farther than it had to, though never past the last time that the cellar was on the solution.
 - The foreman may give up on an open 10 by 10 room with a single block. Such a cellar gets its link only once you've solved it yourself.
 - A linked cellar's par is the length of the link's solution, up to the move that fills the last bay. Opening a link shortens nothing, so one that was written by hand, or sent before solutions were shortened, may wander before the win. A maker's own solution may also have needless pushes. It still sets par, which can then be beaten.
 - Results and unfinished moves are filed under a date, a number or a name. Yesterday's daily can't be reopened.
@@ -62,8 +64,8 @@ These are **proved**, for every cellar and every move. The foreman is the game's
 9. The cellar that you're playing is always where your counted moves lead from its start. When you come back to it, it has all of your saved moves. If one of them is refused, or they finish it, it starts afresh.
 10. The outlines are just the squares where your next push could bring a block to a stop, and no square has two. Each has the size of the block that the push leaves there, or 0 if it leaves none.
 11. A solution that the foreman finds works, and no shorter one does. If you're told that a cellar can't be finished, or that too much ice has melted, it really can't be. He may give up instead, as he does in some large, open cellars.
-12. Following a hint leaves the cellar solvable. That it also brings you nearer to a win is only tested.
-13. Going back as far as a hint says leaves the cellar solvable. If the foreman can tell which move lost it, you keep every move before that one. If he can't, you keep at least those before your first step that differs from the issued solution, which may be none.
+12. On the issued solution, Hint always gives directions, however you got there. Anywhere, following them leaves the cellar solvable. That they keep to that solution, with no loops, and bring you nearer to a win is only tested.
+13. Going back as far as a hint says leaves the cellar solvable. If the foreman can tell which move lost it, you keep every move before that one. Either way, you keep at least your moves up to the last time that the cellar was on the issued solution, which may be its start.
 14. Recording a win keeps the better of it and the earlier result, and changes no other cellar's. Par or fewer moves earn three stars, up to half as many again earn two, and more earn one.
 
 **The workshop**
@@ -82,7 +84,8 @@ These are **only tested**:
 - Reading a plan, and the geometry. rules/model.tests is a second, plain version of the game that shares no code with the first, and the two are played side by side in 500 random cellars.
 - The solver doesn't give up on a small cellar. In 3,000 of them, with up to four blocks, several bays and any drying time, it agrees with the model's search of every position.
 - Nor does it give up in a numbered cellar, wherever the player has got to. A test counts all the positions that it could meet.
-- In small cellars, a hint is on a shortest way and ends at the next push, and the way back is no longer than it has to be. Where the solver gives up, it may be longer, and if it's more than the 1,000 moves that Undo remembers, it leads to the start. In a linked cellar, hints follow the link's solution for as long as the player does.
+- In small cellars that were issued with a shortest solution, a hint is on a shortest way and ends at the next push, and the way back is no longer than it has to be. On a solution that wanders, a hint takes only that solution's steps, and comes to no position twice.
+- Go back takes back the moves that the hint names, even if they're more than the 1,000 that Undo remembers. Redo can't bring so many back.
 - A walking route is a shortest one, and pushes nothing.
 - A shortened solution has your pushes and the shortest walks, or else no more waiting than lands each block as yours did. In over 3,000 random solutions, it agrees with a search of the model.
 - Each numbered cellar's par is the fewest moves possible, which a test has the solver confirm.
@@ -110,7 +113,7 @@ The choice of sound for a move is tested, but how it sounds isn't.
 
 | In site/src | What's there |
 |-|-|
-| rules/ | The game, with no vars or views. Start with ice.stet, cellar.stet and puzzle.stet, which have the claims about play. Those about the workshop are in drafts.stet, history.stet and own_solution.stet, which checks what walks.stet proposes. The solver's proof is in proofs/solver.stet, and rests on supply.stet, fingerprint.stet and likeness.stet |
+| rules/ | The game, with no vars or views. Start with ice.stet, cellar.stet and puzzle.stet, which have the claims about play. Those about hints are in advice.stet and course.stet. Those about the workshop are in drafts.stet, history.stet and own_solution.stet, which checks what walks.stet proposes. The solver's proof is in proofs/solver.stet, and rests on supply.stet, fingerprint.stet and likeness.stet |
 | picture/ | The SVG drawings |
 | play/ | The screen on which a cellar is played. A trial shares its bench.stet |
 | workshop/ | The editor, the list of drafts and trials |

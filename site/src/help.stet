@@ -31,6 +31,12 @@ pub view Help(on.close) {
         "The wrong size is stopped at the edge. The right one stays for good."
       </Lesson>
     </div>
+    <p class="hints">
+      <strong>"Stuck? "</strong>
+      "Hint shows the way to the next push, or takes you back to before the cellar was lost. "
+      "It always knows the way from a position of the cellar's solution, however you got there. "
+      "Anywhere else the foreman has to search, and he may give up."
+    </p>
     <p class="making">
       <strong>"Make your own. "</strong>
       "Draw a draft in the Workshop, or press Edit a copy in any cellar. "

@@ -1,6 +1,6 @@
 // Asks for hints, and keeps each one for as long as it applies.
 import ../background
-import ../rules/advice { Advice, advise, continuation }
+import ../rules/advice { Advice, advise }
 import ../rules/grid { Direction }
 import ../rules/puzzle { Puzzle }
 import ../rules/solver { search_limit }
@@ -31,5 +31,7 @@ fn carried_forward(advice: Advice, asked_at: List<Direction>, played: [Direction
   if played == asked_at { return advice }
   :go(steps) = advice else return none
   if played.size < asked_at.size { return none }
-  :go(try continuation(asked_at + steps, played))
+  way = asked_at + steps
+  if played.size >= way.size or not way.starts_with(played) { return none }
+  :go(copy way[played.size..])
 }

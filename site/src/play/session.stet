@@ -96,12 +96,14 @@ pub helper session(start: Cellar, saved_moves: List<Direction>, on.solve: List<D
     @history.undo(edit @attempt)
   }
 
-  // If the history doesn't reach back that far, the start is the nearest place that's safe.
+  // If the history doesn't reach back that far, the moves that are kept are played again.
   pub fn go_back(moves: Int) {
     interrupt()
-    for _ in 0..moves {
-      if not @history.undo(edit @attempt) { return restart() }
-    }
+    kept = copy @attempt.moves[..@attempt.moves.size - moves]
+    for _ in 0..moves { _ = @history.undo(edit @attempt) }
+    if @attempt.moves == kept { return }
+    @attempt = Attempt.resumed(start, kept)
+    @history = history_of(kept, start)
   }
 
   pub fn redo() {

@@ -120,8 +120,12 @@ test "so does a linked cellar that's widest, tallest, has many bays or has a lon
 }
 
 test "a hint that's too long to show doesn't push the controls away" {
-  tab = open_tab(link([".@2a"], "LR".repeat(200) + "R"))
+  // The solution walks over every free square but the last row's.
+  rows: List<Text> = ["@........."] + List.filled(8, ".".repeat(10)) + [".......a2."]
+  (there, back) = ("R".repeat(9) + "D", "L".repeat(9) + "D")
+  tab = open_tab(link(rows, (there + back).repeat(4) + there + "L"))
   ask_for_hint(tab)
+  expect status(tab).count(",") == 90
   expect_to_fit(tab, [css("#board"), css(".message"), css("#moves"), "Undo", "Restart", "Hint"])
 }
 

@@ -1,7 +1,7 @@
 // Works out a hint from wherever the player has got to.
 import ./cellar { Cellar }
+import ./course { end_on_the_solution, last_on_the_solution }
 import ./grid { Direction }
-import ./likeness { look_alike }
 import ./puzzle { Puzzle, is_solvable, reached, solves, the_rest_solves }
 import ./solver { solve }
 
@@ -11,13 +11,6 @@ pub type Advice = go(List<Direction>) | go_back(moves: Int) | unsure
 // Whether the moves can all be made, and leave the cellar solvable.
 spec fn is_safe(moves: [Direction], cellar: Cellar) -> Bool {
   reached(cellar, moves) is some(next) and is_solvable(next)
-}
-
-// Whether the moves lead to a cellar that looks as it does at some point of the issued solution.
-spec fn end_on_the_solution(moves: [Direction], puzzle: Puzzle) -> Bool {
-  reached(puzzle.start, moves) is some(cellar) and any made in 0..=puzzle.solution.size {
-    reached(puzzle.start, puzzle.solution[..made]) is some(point) and look_alike(cellar, point)
-  }
 }
 
 // Whether the solver can finish from before this move, and rules out just the positions since.
@@ -62,23 +55,14 @@ pub fn advise(puzzle: Puzzle, played: [Direction], limit: Int) -> Advice {
   }
 
   cellar = puzzle.after(played)
-  if continuation(puzzle.solution, played) is some(rest) {
-    proof the_rest_solves(puzzle.solution, puzzle.start, played.size)
-    return :go(through_next_push(rest, cellar))
-  }
+  (met, way_on) = last_on_the_solution(puzzle, played)
+  if met == played.size { return :go(through_next_push(way_on, cellar)) }
 
   match solve(cellar, limit) {
     :solvable(rest) => :go(through_next_push(rest, cellar))
-    :impossible => :go_back(played.size - last_solvable(puzzle, played, limit))
+    :impossible => :go_back(played.size - last_solvable(puzzle, played, met, limit))
     :undecided => :unsure
   }
-}
-
-// What's left of `moves` after `played`, or none if `played` has strayed from them or finished
-// them.
-pub fn continuation(moves: [Direction], played: [Direction]) -> List<Direction>? {
-  if played.size >= moves.size or moves[..played.size] != played { return none }
-  copy moves[played.size..]
 }
 
 fn through_next_push(moves: [Direction], cellar: Cellar) -> List<Direction> {
@@ -96,20 +80,18 @@ fn through_next_push(moves: [Direction], cellar: Cellar) -> List<Direction> {
   steps
 }
 
-// How many moves had been played when the cellar was last known to be solvable. A lost cellar stays
-// lost, so this can halve the range each time.
-fn last_solvable(puzzle: Puzzle, played: [Direction], limit: Int) -> Int {
-  claim played.common_prefix(puzzle.solution).size <= result <= played.size
+// How many moves had been played when the cellar was last known to be solvable, which it was after
+// `known` of them. A lost cellar stays lost, so this can halve the range each time.
+fn last_solvable(puzzle: Puzzle, played: [Direction], known: Int, limit: Int) -> Int {
+  proved require 0 <= known <= played.size and is_safe(played[..known], puzzle.start)
+  claim known <= result <= played.size
   claim is_safe(played[..result], puzzle.start)
   claim every kept in 0..played.size {
     if is_seen_to_lose(kept, puzzle, played, limit) { result >= kept }
   }
 
-  followed = played.common_prefix(puzzle.solution).size
-  proof the_rest_solves(puzzle.solution, puzzle.start, followed)
-
   // A position that the solver gives up on may not be lost, so this looks past those first.
-  var solvable = followed, not_ruled_out = followed, lost = played.size
+  var solvable = known, not_ruled_out = known, lost = played.size
   while lost - not_ruled_out > 1 {
     // `solvable` only moves up to a position that the solver has solved.
     invariant is_safe(played[..solvable], puzzle.start)

@@ -117,11 +117,11 @@ fn positions(start: Model, moves: [Direction]) -> List<Model> {
   models
 }
 
-// With so low a limit, the solver can do little more than see that too much has melted.
+// With such low limits, the solver gives up on many of these.
 test "on a solution that wanders, a hint follows it with no loops, and the way back returns to it" {
   set_time_limit(2m)
   var rng = random.new(5), by_other_steps = 0, loops_left_out = 0, ways_back = 0
-  for _ in 0..4000 {
+  for _ in 0..20_000 {
     (start, first_model) = random_cellar(12, edit rng)
     var solution = List<Direction>(), wandered = List.filled(1, first_model)
     wander(20, edit solution, edit wandered, edit rng)
@@ -132,8 +132,8 @@ test "on a solution that wanders, a hint follows it with no loops, and the way b
 
     var played = copy puzzle.solution[..rng.below(puzzle.par())]
     var models = positions(first_model, played)
-    wander(12, edit played, edit models, edit rng)
-    advice = advise(puzzle, played, 1)
+    wander(if rng.below(2) == 0 { 8 } else { 60 }, edit played, edit models, edit rng)
+    advice = advise(puzzle, played, rng.between(1, 50))
     if course.find(models[played.size]) is some(point) {
       :go(steps) = advice else panic("there's no hint on the solution")
       way = positions(course[point], steps)

@@ -18,6 +18,7 @@ pub fn fingerprint(cellar: Cellar) -> List<Int> {
   width = cellar.room.width()
   var parts: List<Int> = [code(cellar.porter, width, 0)]
   for i, block in cellar.blocks {
+    invariant parts.all_distinct(it => it) and parts.all(it => is_a_code(it, width))
     invariant every square: Square {
       every thing: Thing {
         if 0 <= square.x < width {
@@ -34,6 +35,7 @@ pub fn fingerprint(cellar: Cellar) -> List<Int> {
 
   puddles = cellar.water.puddles()
   for i, (at, moves_left) in puddles {
+    invariant parts.all_distinct(it => it) and parts.all(it => is_a_code(it, width))
     invariant every square: Square {
       every thing: Thing {
         if 0 <= square.x < width {
@@ -81,17 +83,34 @@ spec fn shows(cellar: Cellar, square: Square, thing: Thing) -> Bool {
   cellar.water.moves_left(square) == thing - max_layers
 }
 
-// The numbers say just what's on each square.
+spec fn is_a_code(number: Int, width: Int) -> Bool {
+  any square: Square {
+    any thing: Thing {
+      0 <= square.x < width and number == exact_code(square, width, thing)
+    }
+  }
+}
+
+// The numbers say just what's on each square, once each and in order.
 pub spec fn describes(numbers: [Int], cellar: Cellar) -> Bool {
   opaque
   width = cellar.room.width()
-  every square: Square {
+  are_tidy = numbers.strictly_sorted((a, b) => a < b) and numbers.all(it => is_a_code(it, width))
+  are_tidy and every square: Square {
     every thing: Thing {
       if 0 <= square.x < width {
         numbers.has(exact_code(square, width, thing)) == shows(cellar, square, thing)
       }
     }
   }
+}
+
+// No position is missed because it came about in another way.
+pub proof fn alike_means_one_fingerprint(a: Cellar, of_a: [Int], b: Cellar, of_b: [Int]) {
+  require look_alike(a, b), describes(of_a, a), describes(of_b, b)
+  claim of_a == of_b
+
+  same_members_sorted(of_a, of_b, (x, y) => x < y)
 }
 
 // No position is mistaken for one that looks different.

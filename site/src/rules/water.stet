@@ -27,6 +27,8 @@ pub fn Water.puddles(self) -> List<(Square, Int)> {
     if @is_wet(square) { result.has((square, @moves_left(square))) }
   }
 
+  claim result.all_distinct(puddle => puddle.0)
+
   var puddles = List<(Square, Int)>()
   for square, dry_at in @dry_at {
     if dry_at > @now { puddles.push((square, dry_at - @now)) }
