@@ -2,7 +2,7 @@
 
 A crate puzzle in a warm cellar. Every push melts a layer off a block and leaves a wet trail that other blocks skate on, so you spend some of the ice to get the rest to its bays at just the right size.
 
-- **Play** with the arrow keys or WASD, by swiping, or by tapping a square. Z undoes, Y redoes and R restarts. A dashed outline shows where a push would end, with the size that it leaves on that square, or 0 if it leaves nothing. A block under a shelf has the only size on its square, so an outline there has no number.
+- **Play** with the arrow keys or WASD, by swiping, or by tapping a square. Z or Ctrl+Z undoes, Y or Ctrl+Shift+Z redoes, and R restarts. A dashed outline shows where a push would end, with the size that it leaves on that square, or 0 if it leaves nothing. A block under a shelf has the only size on its square, so an outline there has no number.
 - **Cellars** has twenty, of which the first eight teach the game. **Daily** and **Random** make new ones.
 - **Hint** (H) shows the way to the next push, or takes you back to before the cellar was lost. **Solution** plays the whole thing.
 - A cellar is **on the issued solution** when the porter, the blocks and every puddle's number are as they are at some point of it, however you got there. Hint then follows that solution, less any steps that only bring the cellar back to how it was. A wait stays in for as long as water is drying.
@@ -31,6 +31,7 @@ Serve site/dist at the top of a site, with index.html for any path that isn't a 
 - **Play it** and **Copy link** appear once the foreman has reported, if he solved the draft or your solution works. The link carries his solution if he has one, and otherwise yours, shortened.
 - **A name** is any text, without spaces at its ends, cut to 40 characters. It goes in the link and heads the cellar. A linked cellar's results and unfinished moves are filed by its drawing and drying time, whatever its name.
 - **Undo** and **Redo** are for the whole workshop, and all tabs share them. One press takes back the latest change, whichever tab made it: an edit, a kept solution, a whole rename, or a new, copied or deleted draft. That tab shows the draft if it still exists. The others keep their open draft, or go to the first if it's gone, and stay there. Switching drafts isn't a change, and another tab's change ends a rename. Undo and Redo reach 1,000 changes, and outlast a reload or a closed tab. If the browser is short of room, the drafts come first, and only the nearest changes are kept, or none.
+- **The keys** that undo and redo in play do what those two buttons do, once for each press, however long it's held. In Name they belong to the field. They change no draft while the help is open, or in a trial.
 
 ## Limits
 
@@ -95,6 +96,7 @@ These are **only tested**:
 - If no worker can be started, as when the connection has gone, hints and the workshop still work, and Daily and Random offer to try again.
 - At 800 by 360, 844 by 390 and 667 by 375, a cellar, its status line and its controls fit the window, and so do the replay and the panel after a win. That's measured for every numbered cellar, whose squares are at least 32 pixels wide, for a few extreme linked ones, and for a trial.
 - Whatever is done in the workshop, in either of two tabs, it changes no other draft and one more press takes it back, even after a reload. A tab that has missed another's change doesn't save over it, and its Undo takes that change back. In three tabs that take turns at random, Undo and Redo go through one line of changes, and no tab is moved off a draft that still exists.
+- In the workshop, each key for Undo or Redo does what its button does, wherever the last change left the focus. The browser's own undo reaches the name only from inside its field.
 - The workshop's links open as their drafts, a copy is the cellar that it was made from, and names are trimmed and cut.
 - The one draft of an older page opens as the first in the list, with its Undo and Redo.
 - Undo, redo and restart, keeping results and moves in the browser, and what the page draws and says.

@@ -43,7 +43,8 @@ pub view Help(on.close) {
       "Try it plays your draft, with no par or hints, and your shortest win is kept as your solution. "
       "It's counted and sent without your wandering: the porter makes your pushes and takes a shortest walk to each, but still waits where a trail has to dry. "
       "You get a link to send once the foreman has reported, if he solved it or your solution works. "
-      "Undo there takes back any change to any draft, even deleting it, whichever tab made it."
+      "Undo there takes back any change to any draft, even deleting it, whichever tab made it. "
+      "The keys for Undo and Redo work there too, unless you're typing a name."
     </p>
     <shortcuts.Sheet class="keys" commands={tool_keys}/>
   </Panel>

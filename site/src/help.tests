@@ -18,6 +18,7 @@ test "the help acts out each rule, and the keys work again once it's closed" wit
 test "the help tells how to make, try and send a cellar" with test_tabs {
   tab = open_tab("/workshop")
   tab.click("How to play")
-  expect text_of(tab, ".making")
-    .contains(each("Edit a copy", "Try it", "your solution", "shortest walk", "link"))
+  expect text_of(tab, ".making").contains(
+    each("Edit a copy", "Try it", "your solution", "shortest walk", "link", "whichever tab", "keys")
+  )
 }

@@ -6,18 +6,7 @@ import ./drawing_board
 
 pub view DraftList() {
   <section class="drafts" aria-label="Your drafts">
-    <label>
-      "Name"
-      <input
-        key={drawing_board.open.id}
-        placeholder="Untitled"
-        autocomplete="off"
-        value={drawing_board.typed_name}
-        on.input={drawing_board.type_name(value)}
-        on.change={drawing_board.finish_name()}
-        on.blur={drawing_board.finish_name()}
-      />
-    </label>
+    <Name key={drawing_board.open.id}/>
     <div class="actions">
       <button on.click={drawing_board.start_new()}><Icon name={icons.plus}/>"New draft"</button>
       <button on.click={drawing_board.delete()}><Icon name={icons.trash_2}/>"Delete draft"</button>
@@ -28,6 +17,30 @@ pub view DraftList() {
       }
     </ul>
   </section>
+}
+
+view Name() {
+  var has_focus = false
+
+  <label>
+    "Name"
+    <input
+      placeholder="Untitled"
+      autocomplete="off"
+      value={drawing_board.typed_name}
+      on.focus={@has_focus = true}
+      // The browser's own undo and redo would reach the field from anywhere on the page.
+      on.beforeinput={
+        if event.input_type.starts_with("history") and not @has_focus { event.prevent_default() }
+      }
+      on.input={drawing_board.type_name(value)}
+      on.change={drawing_board.finish_name()}
+      on.blur={
+        @has_focus = false
+        drawing_board.finish_name()
+      }
+    />
+  </label>
 }
 
 view Entry(draft: Draft, is_open: Bool) {

@@ -1,5 +1,7 @@
 // The screen on which players draw cellars of their own.
 import icons { Icon }
+import widgets/shortcuts
+import ../play/commands { history_keys }
 import ../rules/plan { Mark, max_side }
 import ../rules/water { max_drying_time }
 import ../shell { Heading, Shell }
@@ -14,6 +16,7 @@ const min_side = 3
 
 view Workshop() at "/workshop" {
   var brush = Mark.wall
+  var listener = shortcuts.Listener()
   live plan = drawing_board.plan
   live room = @plan.room()
 
@@ -25,7 +28,16 @@ view Workshop() at "/workshop" {
     drawing_board.stay_on_open_draft()
   }
 
-  <Shell name="The workshop">
+  fn hear(event: KeyEvent) {
+    // A select counts as a text field, but only Name, which has a selection, needs these keys.
+    key = KeyEvent { ..event, in_text_field: event.selection is not none }
+    order = @listener.press(key, history_keys) else return
+    if event.repeat { return }
+    if order == :undo and drawing_board.can_undo { drawing_board.take_back() }
+    if order == :redo and drawing_board.can_redo { drawing_board.redo() }
+  }
+
+  <Shell name="The workshop" on.keydown={hear(event)}>
     <main class="bench">
       <Heading above="The workshop" name="Build a cellar for a friend"/>
       <div class="scene">
