@@ -1,4 +1,4 @@
-import test_tabs { BrowserTab, becomes_true, css, open_tab, wait }
+import test_tabs { BrowserTab, becomes_true, css, open_blank_tab, open_tab, wait }
 import ./reading { play }
 
 with test_tabs
@@ -22,4 +22,30 @@ test "a link in the top bar leads where its address does now, even from its own 
   other.visit(address)
   tab.click(css("header a[href='{address}']"))
   expect settled_screen(tab) == settled_screen(other)
+}
+
+fn open_on_touch_screen(address: Str) -> BrowserTab {
+  tab = open_blank_tab()
+  tab.add_touch_screen()
+  tab.visit(address)
+  _ = settled_screen(tab)
+  tab
+}
+
+// Nothing scrolls sideways, and each link and button in the top bar is whole and in the window.
+fn expect_to_fit(tab: BrowserTab, width: Int, height: Int) {
+  tab.resize(width, height)
+  controls = css("header a, header button")
+  boxes = tab.bounding_boxes(controls)
+  are_inside = boxes.all(box => box.x >= 0.0 and box.x + box.width <= F64(width))
+  expect (width, boxes.size, are_inside) == (width, 7, true)
+  expect (width, tab.overflows_horizontally(controls)) == (width, false)
+  expect (width, tab.overflows_horizontally(css("html"))) == (width, false)
+}
+
+test "the top bar fits a narrow phone, and no screen scrolls sideways" {
+  set_time_limit(2m)
+  tab = open_on_touch_screen(each("/", "/cellars", "/cellars/14", "/daily", "/workshop"))
+  expect_to_fit(tab, 320, 568)
+  expect_to_fit(tab, 360, 640)
 }
