@@ -49,3 +49,49 @@ test "the top bar fits a narrow phone, and no screen scrolls sideways" {
   expect_to_fit(tab, 320, 568)
   expect_to_fit(tab, 360, 640)
 }
+
+// The narrowest phones, and each side of every width at which the layout changes.
+const widths: List<Int> = [
+  320, 325, 332, 340, 360, 375, 414, 480, 559, 560, 568, 600, 640, 832, 833, 960, 961,
+]
+
+type Screen = cellar | directory | workshop | trial | help | replay | win | way_back | lost | locked
+
+fn open_screen(screen: Screen, tab: BrowserTab) {
+  widest = "/shared?plan=@2a.......&drying=12&name={"W".repeat(40)}&solution=R"
+  tab.visit(match screen {
+    :directory => "/cellars"
+    :workshop | :trial | :replay | :help => widest
+    :cellar | :win | :way_back => "/cellars/1"
+    :lost => "/attic"
+    :locked => "/shared"
+  })
+
+  if screen is :workshop | :trial { tab.click("Edit a copy") }
+  if screen == :trial { tab.click("Try it") }
+  if screen == :help { tab.click("How to play") }
+  if screen == :replay { tab.click("Solution") }
+  if screen == :win { play(tab, "RRRURD") }
+  if screen == :way_back {
+    play(tab, "RRRR")
+    tab.press("h")
+  }
+
+  expect becomes_true(30s, () => not tab.screen().contains("The foreman is t"))
+}
+
+test "from 320 pixels up, every screen fits, upright or sideways, with a mouse or a finger" {
+  set_time_limit(2m)
+  (screen, has_touch) = (Screen.all[each(0..Screen.all.size)], each(true, false))
+  tab = open_blank_tab()
+  if has_touch { tab.add_touch_screen() }
+  tab.set_reduced_motion(true)
+  open_screen(screen, tab)
+  for width in widths {
+    for height in [320, 800] {
+      expect_to_fit(tab, width, height)
+      expect (width, tab.count(css("dialog")) > 0 and tab.overflows_horizontally(css("dialog")))
+        == (width, false)
+    }
+  }
+}
