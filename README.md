@@ -95,6 +95,7 @@ These are **only tested**:
 - A date, a number or a name goes on giving the same cellar, which matters because best results are filed under it. rules/pinned/ has all twenty numbered cellars and a sample of 60 generated ones, so a change that touches only other seeds would get past it. If a pinned cellar ever changes, the generator is mended and the pin stays.
 - If no worker can be started, as when the connection has gone, hints and the workshop still work, and Daily and Random offer to try again.
 - At 800 by 360, 844 by 390 and 667 by 375, a cellar, its status line and its controls fit the window, and so do the replay and the panel after a win. That's measured for every numbered cellar, whose squares are at least 32 pixels wide, for a few extreme linked ones, and for a trial.
+- From 320 pixels wide, the whole top bar is in the window, and no screen scrolls sideways. That's measured at 18 widths, upright and sideways, with and without a touch screen.
 - Whatever is done in the workshop, in either of two tabs, it changes no other draft and one more press takes it back, even after a reload. A tab that has missed another's change doesn't save over it, and its Undo takes that change back. In three tabs that take turns at random, Undo and Redo go through one line of changes, and no tab is moved off a draft that still exists.
 - In the workshop, each key for Undo or Redo does what its button does, wherever the last change left the focus. The browser's own undo reaches the name only from inside its field.
 - The workshop's links open as their drafts, a copy is the cellar that it was made from, and names are trimmed and cut.

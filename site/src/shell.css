@@ -15,10 +15,16 @@ h1 { margin: 0; font-size: 2rem; line-height: 1.15; white-space: pre-wrap; overf
 @media (max-width: 52rem), (35rem <= width <= 60rem) and (height <= 30rem) {
   .frame { padding: 0 0.7rem 1rem }
   .name { min-height: 2.8rem; font-size: 1.05rem }
-  nav { order: 1; justify-content: space-between; width: 100% }
+  nav { order: 1; flex-wrap: wrap; justify-content: space-between; width: 100% }
   nav a { padding-inline: 0.2rem; font-size: 0.85rem }
   hgroup { margin: 0.6rem 0 0.5rem }
   h1 { font-size: 1.45rem }
+}
+
+/* The links close up on the narrowest phones, so that they needn't wrap. */
+@media (width < 22rem) {
+  nav { gap: 0 }
+  nav a { gap: 0.25rem; font-size: 0.8rem }
 }
 
 /* A phone that's held sideways has height for only one row. */
@@ -26,5 +32,5 @@ h1 { margin: 0; font-size: 2rem; line-height: 1.15; white-space: pre-wrap; overf
   .frame { padding-bottom: 0.35rem }
   header { flex-wrap: nowrap; min-height: 2.55rem; margin-bottom: 0.35rem }
   .name { min-height: 0; font-size: 0.95rem; line-height: 1 }
-  nav { order: 0; width: auto }
+  nav { order: 0; flex-wrap: nowrap; width: auto }
 }

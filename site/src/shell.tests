@@ -52,7 +52,7 @@ test "the top bar fits a narrow phone, and no screen scrolls sideways" {
 
 // The narrowest phones, and each side of every width at which the layout changes.
 const widths: List<Int> = [
-  320, 325, 332, 340, 360, 375, 414, 480, 559, 560, 568, 600, 640, 832, 833, 960, 961,
+  320, 332, 340, 351, 352, 360, 375, 414, 480, 559, 560, 568, 600, 640, 832, 833, 960, 961,
 ]
 
 type Screen = cellar | directory | workshop | trial | help | replay | win | way_back | lost | locked
