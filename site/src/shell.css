@@ -21,8 +21,9 @@ h1 { margin: 0; font-size: 2rem; line-height: 1.15; white-space: pre-wrap; overf
   h1 { font-size: 1.45rem }
 }
 
-/* The links close up on the narrowest phones, so that they needn't wrap. */
-@media (width < 22rem) {
+/* The bar closes up on the narrowest phones, so that it needs no more rows. */
+@media (width < 22rem), (35rem <= width < 40rem) and (height <= 30rem) {
+  .name { gap: 0.4rem; font-size: 0.95rem }
   nav { gap: 0 }
   nav a { gap: 0.25rem; font-size: 0.8rem }
 }

@@ -52,7 +52,7 @@ test "the top bar fits a narrow phone, and no screen scrolls sideways" {
 
 // The narrowest phones, and each side of every width at which the layout changes.
 const widths: List<Int> = [
-  320, 332, 340, 351, 352, 360, 375, 414, 480, 559, 560, 568, 600, 640, 832, 833, 960, 961,
+  320, 332, 340, 351, 352, 360, 375, 414, 480, 559, 560, 568, 639, 640, 832, 833, 960, 961,
 ]
 
 type Screen = cellar | directory | workshop | trial | help | replay | win | way_back | lost | locked
@@ -94,4 +94,17 @@ test "from 320 pixels up, every screen fits, upright or sideways, with a mouse o
         == (width, false)
     }
   }
+}
+
+test "the narrowest phone has a top bar of two rows, and room for the longest counts" {
+  tab = open_blank_tab()
+  tab.add_touch_screen()
+  pacing = "LR".repeat(each(613, 6000))
+  tab.store(:local, "scores", `{"best":{".@3.a 4":` + "{pacing.size}}}")
+  tab.store(:local, "unfinished/.@3.a 4", pacing)
+  tab.visit("/shared?plan=.@3.a&drying=4#{pacing}RR")
+  play(tab, "RR")
+  expect tab.texts(css(".docket dd")) == [2, 2, 0].map(more => "{pacing.size + more}")
+  expect_to_fit(tab, 320, 568)
+  expect tab.bounding_box("How to play").y < tab.bounding_box(css("header .name img")).y
 }

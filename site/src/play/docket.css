@@ -35,6 +35,11 @@ p { margin: 0.6rem 0 0; color: #17587f; font-weight: 700; text-align: center }
   p { margin: 0 }
 }
 
+/* Very long counts take another row, so that they don't widen the page. */
+@media (width < 35rem) {
+  dl { flex-wrap: wrap }
+}
+
 @media (35rem <= width <= 60rem) and (height <= 30rem) {
   .docket { gap: 0 0.6rem; padding: 0.25rem 0.7rem 0.6rem; line-height: 1.2 }
   ul { max-height: 3.4rem; overflow-y: auto }
