@@ -35,7 +35,7 @@ Serve site/dist at the top of a site, with index.html for any path that isn't a 
 
 ## Limits
 
-- Off the issued solution, a hint needs a search, and in a large, open cellar the foreman may give up. One puddle with another number is enough to be off it. Hint then tells you to restart, or Go back takes you farther than it had to, though never past the last time that the cellar was on the solution.
+- One puddle with another number is enough to be off the issued solution. There a hint needs a search, and in a large, open cellar the foreman may give up. Hint then tells you to restart, or Go back takes you farther than it had to, though never past the last time that the cellar was on the solution.
 - The foreman may give up on an open 10 by 10 room with a single block. Such a cellar gets its link only once you've solved it yourself.
 - A linked cellar's par is the length of the link's solution, up to the move that fills the last bay. Opening a link shortens nothing, so one that was written by hand, or sent before solutions were shortened, may wander before the win. A maker's own solution may also have needless pushes. It still sets par, which can then be beaten.
 - Results and unfinished moves are filed under a date, a number or a name. Yesterday's daily can't be reopened.

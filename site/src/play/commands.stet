@@ -31,4 +31,5 @@ const editor_keys: List<Command<Order>> = [
 pub const all_keys: List<Command<Order>> = move_keys + tool_keys + editor_keys
 
 // The workshop has these too.
-pub const history_keys: List<Command<Order>> = all_keys.filter(command => command.id is :undo | :redo)
+pub const history_keys: List<Command<Order>> =
+  all_keys.filter(command => command.id is :undo | :redo)
