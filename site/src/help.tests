@@ -15,6 +15,20 @@ test "the help acts out each rule, and the keys work again once it's closed" wit
   expect move_count(tab) == 1
 }
 
+test "the porter cheers in a lesson only once he has delivered a block" with test_tabs {
+  tab = open_tab("/")
+  tab.click("How to play")
+  wait(500ms)
+
+  // The first lesson takes five seconds and delivers after three. The longest takes six.
+  for second in 0..12 {
+    cheers = if second % 5 >= 3 { 1 } else { 0 }
+    expect tab.count(css("figure:first-child .cheering")) == cheers
+    expect tab.count(css("figure .cheering")) == cheers
+    wait(1s)
+  }
+}
+
 test "the help tells how to make, try and send a cellar" with test_tabs {
   tab = open_tab("/workshop")
   tab.click("How to play")

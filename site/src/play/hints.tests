@@ -34,6 +34,19 @@ test "a hint in a lost cellar offers the way back" {
   expect move_count(tab) == 3 and hint(tab).starts_with("Go ")
 }
 
+test "the moves that Go back took can be redone, and its hint returns with them" {
+  tab = open_tab("/cellars/1")
+  play(tab, "RDRULR")
+  _ = hint(tab)
+  tab.click("Go back")
+  expect move_count(tab) == 3
+  for _ in 0..3 { tab.press("ctrl+shift+z") }
+  expect move_count(tab) == 6 and tab.is_disabled("Redo")
+  expect status(tab) == "There's no way to finish from here. There still was 3 moves ago."
+  tab.press("ctrl+z")
+  expect move_count(tab) == 5 and status(tab).starts_with("Every push melts")
+}
+
 test "a hint that arrives after the player has gone another way isn't shown" {
   tab = open_tab("/")
   tab.press("h")
@@ -95,6 +108,16 @@ test "so does the way back" {
   expect hint(tab) == "There's no way to finish from here. There still was 3 moves ago."
   tab.click("Go back")
   expect move_count(tab) == 8 and hint(tab) == "Push right."
+}
+
+test "where the foreman gives up, a hint says to restart, and then knows the way" {
+  set_time_limit(3m)
+  tab = open_tab(big_link)
+  play(tab, "RR")
+  expect hint(tab) == "The foreman can't tell from here. Restart, and ask again."
+  expect not tab.is_visible("Go back")
+  tab.click("Restart")
+  expect hint(tab) == "Go down, down, right, then push right."
 }
 
 test "a hint leaves out the solution's pacing, which still counts for par" {

@@ -34,6 +34,24 @@ test "a refused move is explained, and isn't counted" {
   expect move_count(tab) == 0 and status(tab).starts_with("A bay turns away")
 }
 
+test "each kind of refusal has its own reason, and turns the porter that way" {
+  tab = open_tab("/shared?plan=.%3D..%204@1a%20.3.2%20.b..&drying=4&solution=DRDRU")
+  for (direction, reason) in [
+    ("up", "You don't fit under the shelf."),
+    ("left", "The ice has nowhere to go."),
+    ("right", "That bay takes size 1, and this block would melt away."),
+  ] {
+    tab.press(direction)
+    expect status(tab) == reason and move_count(tab) == 0
+    expect tab.count(css("#board .porter.facing-{direction}")) == 1
+  }
+
+  tab.press("s")
+  expect text_of(tab, "#board .delivered") == "2" and move_count(tab) == 1
+  tab.press("s")
+  expect status(tab) == "A block that's been delivered stays put." and move_count(tab) == 1
+}
+
 test "the player is told when too much has melted" {
   tab = open_tab("/")
   play(tab, "RRR")
@@ -72,6 +90,14 @@ test "a cellar that's solved takes no more moves" {
   tab = open_tab("/")
   play(tab, "RRRURDLL")
   expect move_count(tab) == 6
+}
+
+test "the porter cheers at a win, and stops if it's undone" {
+  tab = open_tab("/cellars/1")
+  play(tab, "RRRURD")
+  expect tab.count(css("#board .cheering")) == 1
+  tab.click("Undo")
+  expect tab.count(css("#board .cheering")) == 0
 }
 
 test "an address with no cellar says so" {

@@ -176,3 +176,43 @@ test "so does a cellar with the widest or the tallest name" {
   tab.resize(340, 640)
   expect not tab.overflows_horizontally(css("html"))
 }
+
+const arrows: List<Text> = ["Move left", "Move up", "Move down", "Move right"]
+
+// The controls stand side by side in this order. Returns the box round them all.
+fn expect_row(tab: BrowserTab, controls: [Text]) -> BoundingBox {
+  boxes = controls.map(control => tab.bounding_box(control))
+  for i in 1..boxes.size {
+    expect boxes[i].y == boxes[0].y and boxes[i].x >= boxes[i - 1].x + boxes[i - 1].width
+  }
+
+  last = boxes[boxes.size - 1]
+  BoundingBox { ..boxes[0], width: last.x + last.width - boxes[0].x }
+}
+
+// Whether one box is under the other, and has the same left and right edges, to the pixel.
+fn is_squarely_under(lower: BoundingBox, upper: BoundingBox) -> Bool {
+  lower.y >= upper.y + upper.height
+    and (lower.x - upper.x).abs() < 0.5
+    and (lower.width - upper.width).abs() < 0.5
+}
+
+test "the tools are in one row, with the arrows and then Edit a copy below" {
+  tab = open_tab("/cellars/14")
+  tab.resize(800, 360)
+  tools = expect_row(tab, ["Undo", "Redo", "Restart", "Hint", "Solution"])
+  expect is_squarely_under(expect_row(tab, arrows + ["Edit a copy"]), tools)
+  expect is_squarely_under(tab.bounding_box("Edit a copy"), expect_row(tab, ["Hint", "Solution"]))
+}
+
+test "in a trial, the way back stands in for Hint and Solution, and the arrows take a whole row" {
+  tab = open_tab("/cellars/14")
+  tab.resize(800, 360)
+  help = expect_row(tab, ["Hint", "Solution"])
+  tab.click("Edit a copy")
+  tab.click("Try it")
+  way_back = tab.bounding_box("Back to the workshop")
+  expect way_back.x == help.x and (way_back.width - help.width).abs() < 0.5
+  tools = expect_row(tab, ["Undo", "Redo", "Restart", "Back to the workshop"])
+  expect is_squarely_under(expect_row(tab, arrows), tools)
+}

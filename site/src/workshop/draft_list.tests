@@ -31,6 +31,19 @@ test "each draft has a picture of its own, even with no porter" {
   expect tab.count(css(".drafts li circle")) == 1
 }
 
+test "the drawing stays in view beside a long list of drafts" {
+  set_time_limit(2m)
+  tab = open_tab("/workshop")
+  tab.resize(1280, 800)
+  for _ in 0..15 { tab.click("New draft") }
+  tab.scroll_by("New draft", 0.0, 2000.0)
+  header = tab.bounding_box(css("header"))
+  expect header.y + header.height <= 0.0
+  for box in [tab.bounding_box(entry(16)), tab.bounding_box(css("#board"))] {
+    expect box.y >= 0.0 and box.y + box.height <= 800.0
+  }
+}
+
 test "the workshop reopens at the draft that was last open" {
   tab = three_drafts()
   tab.click(entry(2))

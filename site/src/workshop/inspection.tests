@@ -1,5 +1,5 @@
 import test_tabs { BrowserTab, open_tab, wait }
-import ../reading { drawn, play, text_of }
+import ../reading { drawn, move_count, play, text_of }
 import ./helpers {
   entry, listed, marks, open_room, own_solution, put, sample, send_link, settings, try_with,
   verdict,
@@ -54,6 +54,22 @@ test "a trial's solution goes to its own draft, whatever another tab does meanwh
   expect own_solution(other) == ""
   other.click(entry(1))
   expect own_solution(other) == "Your solution takes 12 moves."
+}
+
+test "a trial's solution is one step of the Undo that all tabs share" {
+  (first, second) = (open_tab("/workshop"), open_tab("/workshop"))
+  second.click("New draft")
+  second.type("Name", "other")
+  first.click("Try it")
+  play(first, in_12)
+  expect listed(second) == ["Untitled", "[other]"]
+  second.click("Undo")
+  expect listed(second) == ["[Untitled]", "other"] and own_solution(second) == ""
+  expect marks(second) == sample
+  expect move_count(first) == 12 and first.is_visible("Signed for!")
+  first.click("Back to the workshop")
+  first.click("Redo")
+  for tab in [first, second] { expect own_solution(tab) == "Your solution takes 12 moves." }
 }
 
 test "a trial goes on if another tab deletes its draft, and its moves go to no other" {

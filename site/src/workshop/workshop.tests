@@ -31,6 +31,20 @@ test "the link is withdrawn as soon as the plan changes" {
   expect not tab.is_visible("Play it")
 }
 
+test "Enter and Space paint the square that has the focus" {
+  tab = open_tab("/workshop")
+  square = css("[aria-label^='Column 1, row 4:']")
+  tab.click("Bay 4")
+  tab.focus(square)
+  tab.press("enter")
+  expect tab.name_of(square) == "Column 1, row 4: Bay 4"
+  expect verdict(tab) == "Each bay needs a block of its own, at least one size larger."
+  expect tab.is_visible("Try it") and not tab.is_visible("Play it")
+  tab.press("space")
+  expect tab.name_of(square) == "Column 1, row 4: Stone"
+  expect verdict(tab) == "The foreman solved it in 12 moves."
+}
+
 test "undo brings back what a resize cut off, and the draft outlasts a reload" {
   tab = open_tab("/workshop")
   put(tab, "Ice 9", 7, 4)
