@@ -112,6 +112,15 @@ test "a tab whose draft another has deleted stays on the first, even once that's
   expect listed(second) == ["Untitled", "Untitled", "[Untitled]"]
 }
 
+test "a tab that's on another screen keeps its draft through a deletion that's undone" {
+  (first, second) = (three_drafts(), open_tab("/workshop"))
+  first.click("Cellars")
+  second.click("Delete draft")
+  second.click("Undo")
+  first.click("Workshop")
+  expect listed(first) == ["Untitled", "Untitled", "[Untitled]"]
+}
+
 test "another tab's change ends a rename, and each is a step" {
   (first, second) = (open_tab("/workshop"), open_tab("/workshop"))
   first.type("Name", "Old")

@@ -145,6 +145,23 @@ test "until there's a list, an older page's change in another tab shows, and dro
   expect drawn(tab, "block") == ["0,0 3"] and tab.is_disabled("Undo")
 }
 
+test "a copy or a trial's solution is one more step of the Undo that an older page left" {
+  tab = open_tab("/cellars")
+  store_old_draft(tab, "@2a", earlier: ["@3a"])
+  if each(false, true) {
+    tab.visit("/cellars/1")
+    tab.click("Edit a copy")
+  } else {
+    tab.visit("/workshop")
+    tab.click("Try it")
+    play(tab, "R")
+    tab.click("Back to the workshop")
+  }
+
+  for _ in 0..2 { tab.click("Undo") }
+  expect drawn(tab, "block") == ["1,0 3"] and tab.is_disabled("Undo")
+}
+
 test "a draft from before Undo was saved opens as it was, with nothing to undo" {
   tab = open_tab("/workshop")
 
