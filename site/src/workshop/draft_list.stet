@@ -6,38 +6,44 @@ import ./drawing_board
 
 pub view DraftList() {
   <section class="drafts" aria-label="Your drafts">
-    <Name key={drawing_board.open.id}/>
+    <Name key={drawing_board.open.id} draft={drawing_board.open}/>
     <div class="actions">
       <button on.click={drawing_board.start_new()}><Icon name={icons.plus}/>"New draft"</button>
       <button on.click={drawing_board.delete()}><Icon name={icons.trash_2}/>"Delete draft"</button>
     </div>
     <ul>
-      for draft in drawing_board.drafts.all {
+      for draft in drawing_board.saved.drafts.all {
         <Entry draft={draft} is_open={draft.id == drawing_board.open.id}/>
       }
     </ul>
   </section>
 }
 
-view Name() {
+view Name(draft: Draft) {
   var has_focus = false
+
+  // The draft's own name is trimmed and cut, which mustn't happen in the field until a rename ends.
+  var typed = copy draft.name
 
   <label>
     "Name"
     <input
       placeholder="Untitled"
       autocomplete="off"
-      value={drawing_board.typed_name}
+      value={if drawing_board.saved.is_revising { @typed } else { draft.name }}
       on.focus={@has_focus = true}
       // The browser's own undo and redo would reach the field from anywhere on the page.
       on.beforeinput={
         if event.input_type.starts_with("history") and not @has_focus { event.prevent_default() }
       }
-      on.input={drawing_board.type_name(value)}
-      on.change={drawing_board.finish_name()}
+      on.input={
+        @typed = value
+        drawing_board.type_name(value)
+      }
+      on.change={drawing_board.saved.end_revision()}
       on.blur={
         @has_focus = false
-        drawing_board.finish_name()
+        drawing_board.saved.end_revision()
       }
     />
   </label>

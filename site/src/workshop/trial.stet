@@ -19,7 +19,7 @@ pub fn try_draft(id: Int) {
 
 view TrialScreen() at "/workshop/trial" {
   // This is a var so that another tab's edits don't change a cellar that's being played.
-  var tried = if @chosen_id is some(id) { drawing_board.drafts.get(id) } else { none }
+  var tried = if @chosen_id is some(id) { drawing_board.saved.drafts.get(id) } else { none }
   live start = if @tried is some(draft) { trial_start(draft.drawing.parsed()) } else { none }
 
   task leave {
@@ -33,7 +33,7 @@ view TrialScreen() at "/workshop/trial" {
 
 view Trial(id: Int, name: Str, start: Cellar) {
   live game = session(start, [], on.solve: drawing_board.finish_trial(id, value))
-  live draft = drawing_board.drafts.get(id)
+  live draft = drawing_board.saved.drafts.get(id)
 
   <Bench
     game={@game}

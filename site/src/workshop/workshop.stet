@@ -17,10 +17,10 @@ const min_side = 3
 view Workshop() at "/workshop" {
   var brush = Mark.wall
   var listener = shortcuts.Listener()
-  live plan = drawing_board.plan
+  live plan = drawing_board.open.drawing.parsed()
   live room = @plan.room()
 
-  task resume { drawing_board.resume() }
+  task arrive { drawing_board.arrive() }
 
   task stay_on_open_draft {
     restart on drawing_board.open.id
@@ -33,8 +33,8 @@ view Workshop() at "/workshop" {
     key = KeyEvent { ..event, in_text_field: event.selection is not none }
     order = @listener.press(key, history_keys) else return
     if event.repeat { return }
-    if order == :undo and drawing_board.can_undo { drawing_board.take_back() }
-    if order == :redo and drawing_board.can_redo { drawing_board.redo() }
+    if order == :undo and drawing_board.saved.can_undo { drawing_board.saved.undo() }
+    if order == :redo and drawing_board.saved.can_redo { drawing_board.saved.redo() }
   }
 
   <Shell name="The workshop" on.keydown={hear(event)}>
@@ -73,10 +73,10 @@ view Workshop() at "/workshop" {
           />
         </div>
         <div class="tools">
-          <button disabled={not drawing_board.can_undo} on.click={drawing_board.take_back()}>
+          <button disabled={not drawing_board.saved.can_undo} on.click={drawing_board.saved.undo()}>
             <Icon name={icons.undo_2}/>"Undo"
           </button>
-          <button disabled={not drawing_board.can_redo} on.click={drawing_board.redo()}>
+          <button disabled={not drawing_board.saved.can_redo} on.click={drawing_board.saved.redo()}>
             <Icon name={icons.redo_2}/>"Redo"
           </button>
           <button on.click={make(:clear)}><Icon name={icons.eraser}/>"Clear"</button>
