@@ -1,10 +1,16 @@
 // What the maker's own solution is worth, on a plan that may have changed since it was played.
 import ./cellar { Cellar }
-import ./drafting { Report, trial_start }
 import ./grid { Direction }
 import ./plan { Plan }
 import ./puzzle { Proposal, moves_to_win, solves }
+import ./report { Report }
 import ./walks { legs_of, with_needed_waits, with_shortest_walks }
+
+// Any plan with a porter and a bay can be tried. One with no bay would start solved.
+pub fn trial_start(plan: Plan) -> Cellar? {
+  cellar = try plan.cellar()
+  if cellar.is_solved() { none } else { cellar }
+}
 
 // Whether the plan has a bay to fill, and these first moves of the solution leave them all filled.
 spec fn wins_in(count: Int, solution: [Direction], plan: Plan) -> Bool {

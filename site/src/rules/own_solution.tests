@@ -1,5 +1,5 @@
-import ./drafting { inspect }
 import ./helpers { moves_of, plan_of }
+import ./report { inspect }
 
 fn taken(letters: Str, plan: Str) -> Int? { moves_taken(moves_of(letters), plan_of(plan)) }
 

@@ -1,12 +1,11 @@
 // What the maker can do to the workshop's drafts, and the one of them that's open in this tab.
-import ../rules/drafting
 import ../rules/drafts { Change, Draft, Drafts, Drawing, Step, empty_room }
-import ../rules/grid { Direction, Square, spell }
+import ../rules/grid { Direction, spell }
 import ../rules/names { tidy_name }
 import ../rules/own_solution { is_worth_keeping }
-import ../rules/plan { Mark, Plan }
+import ../rules/painting { Edit, edited }
+import ../rules/plan { Plan }
 import ../rules/puzzle { Puzzle }
-import ../rules/water { DryingTime }
 import ./saved_drafts { saved_drafts }
 
 const open_key = "open draft"
@@ -19,21 +18,10 @@ var open_id: Int? = none
 pub live open =
   @saved.drafts.all.first_where(draft => draft.id == @open_id) else @saved.drafts.all[0]
 
-pub type Edit = paint(Square, Mark) | resize(width: Size, height: Size) | dry_in(DryingTime) | clear
-
 pub fn make(change: Edit) {
   id = @open.id
   @saved.take_step(drafts => step_for(id, drafts, draft => {
-    var next = draft.drawing.parsed()
-    match change {
-      // Another tab may have just cut the square off.
-      :paint(square, _) if not next.room().squares().has(square) => return none
-      :paint(square, mark) => drafting.paint(edit next, square, mark)
-      :resize(width, height) => drafting.resize(edit next, width, height)
-      :dry_in(moves) => next.drying_time = moves
-      :clear => for edit row in next.rows { row.fill(:stone) }
-    }
-
+    next = try edited(draft.drawing.parsed(), change)
     some(Change.redraw(Drawing.of(next)))
   }))
 }

@@ -2,9 +2,9 @@
 // maker has solved it.
 import browser
 import ../background
-import ../rules/drafting { Report, inspect, trial_start }
 import ../rules/drafts { Draft }
-import ../rules/own_solution { offer, shortened }
+import ../rules/own_solution { offer, shortened, trial_start }
+import ../rules/report { Report, inspect }
 import ../shared { link_to }
 
 // The inspection waits this long, in case the next change is on its way.

@@ -5,7 +5,7 @@ import ../play/bench { Bench }
 import ../play/session { session }
 import ../play/victory { Receipt }
 import ../rules/cellar { Cellar }
-import ../rules/drafting { trial_start }
+import ../rules/own_solution { trial_start }
 import ./drawing_board
 import ./inspection { standing }
 

@@ -13,11 +13,3 @@ test "resizing keeps the top left corner" {
   resize(edit plan, 2, 3)
   expect plan.text() == "@3 .. .."
 }
-
-test "the report names what's wrong" {
-  expect inspect(plan_of(".3.a")) == :no_porter
-  expect inspect(plan_of("@3..")) == :no_bay
-  expect inspect(plan_of("@3.c")) == :too_little_ice
-  expect inspect(plan_of("@4.a")) == :impossible
-  expect inspect(plan_of("@3.a")) is :sound(_)
-}
