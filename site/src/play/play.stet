@@ -3,7 +3,7 @@ import icons { Icon }
 import router
 import ../progress
 import ../rules/puzzle { Puzzle }
-import ../workshop/drawing_board
+import ../workshop/changes
 import ./bench { Bench }
 import ./docket { Targets }
 import ./hints { hints }
@@ -40,7 +40,7 @@ pub view Play(
   }
 
   fn edit_a_copy() {
-    drawing_board.start_copy(puzzle, name)
+    changes.start_copy(puzzle, name)
     router.push("/workshop")
   }
 

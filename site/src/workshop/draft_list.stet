@@ -2,18 +2,19 @@
 import icons { Icon }
 import ../picture/thumbnail { Thumbnail }
 import ../rules/drafts { Draft }
+import ./changes
 import ./drawing_board
 
-pub view DraftList() {
+pub view DraftList(open: Draft) {
   <section class="drafts" aria-label="Your drafts">
-    <Name key={drawing_board.open.id} draft={drawing_board.open}/>
+    <Name key={open.id} draft={open}/>
     <div class="actions">
-      <button on.click={drawing_board.start_new()}><Icon name={icons.plus}/>"New draft"</button>
-      <button on.click={drawing_board.delete()}><Icon name={icons.trash_2}/>"Delete draft"</button>
+      <button on.click={changes.start_new()}><Icon name={icons.plus}/>"New draft"</button>
+      <button on.click={changes.delete(open.id)}><Icon name={icons.trash_2}/>"Delete draft"</button>
     </div>
     <ul>
       for draft in drawing_board.saved.drafts.all {
-        <Entry draft={draft} is_open={draft.id == drawing_board.open.id}/>
+        <Entry draft={draft} is_open={draft.id == open.id}/>
       }
     </ul>
   </section>
@@ -38,12 +39,12 @@ view Name(draft: Draft) {
       }
       on.input={
         @typed = value
-        drawing_board.type_name(value)
+        changes.type_name(draft.id, value)
       }
-      on.change={drawing_board.saved.end_revision()}
+      on.change={changes.finish_name()}
       on.blur={
         @has_focus = false
-        drawing_board.saved.end_revision()
+        changes.finish_name()
       }
     />
   </label>

@@ -6,6 +6,7 @@ import ../play/session { session }
 import ../play/victory { Receipt }
 import ../rules/cellar { Cellar }
 import ../rules/own_solution { trial_start }
+import ./changes
 import ./drawing_board
 import ./inspection { standing }
 
@@ -32,7 +33,7 @@ view TrialScreen() at "/workshop/trial" {
 }
 
 view Trial(id: Int, name: Str, start: Cellar) {
-  live game = session(start, [], on.solve: drawing_board.finish_trial(id, value))
+  live game = session(start, [], on.solve: changes.finish_trial(id, value))
   live draft = drawing_board.saved.drafts.get(id)
 
   <Bench

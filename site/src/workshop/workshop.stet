@@ -2,12 +2,14 @@
 import icons { Icon }
 import widgets/shortcuts
 import ../play/commands { history_keys }
+import ../rules/painting
 import ../rules/plan { Mark, max_side }
 import ../rules/water { max_drying_time }
 import ../shell { Heading, Shell }
 import ./brushes { Brushes }
+import ./changes
 import ./draft_list { DraftList }
-import ./drawing_board { make }
+import ./drawing_board { open_draft }
 import ./inspection { Inspection }
 import ./sketch { Sketch }
 import ./trial { try_draft }
@@ -17,16 +19,11 @@ const min_side = 3
 view Workshop() at "/workshop" {
   var brush = Mark.wall
   var listener = shortcuts.Listener()
-  live plan = drawing_board.open.drawing.parsed()
+  live open = open_draft()
+  live plan = @open.draft.drawing.parsed()
   live room = @plan.room()
 
-  task arrive { drawing_board.arrive() }
-
-  task stay_on_open_draft {
-    restart on drawing_board.open.id
-
-    drawing_board.stay_on_open_draft()
-  }
+  fn make(change: painting.Edit) { changes.redraw(@open.draft.id, change) }
 
   fn hear(event: KeyEvent) {
     // A select counts as a text field, but only Name, which has a selection, needs these keys.
@@ -42,7 +39,7 @@ view Workshop() at "/workshop" {
       <Heading above="The workshop" name="Build a cellar for a friend"/>
       <div class="scene">
         <Sketch plan={@plan} on.choose={make(:paint(value, @brush))}/>
-        <Inspection draft={drawing_board.open} on.try={try_draft(drawing_board.open.id)}/>
+        <Inspection draft={@open.draft} on.try={try_draft(@open.draft.id)}/>
       </div>
       <aside>
         <span class="muted">
@@ -81,7 +78,7 @@ view Workshop() at "/workshop" {
           </button>
           <button on.click={make(:clear)}><Icon name={icons.eraser}/>"Clear"</button>
         </div>
-        <DraftList/>
+        <DraftList open={@open.draft}/>
       </aside>
     </main>
   </Shell>
