@@ -9,31 +9,31 @@ import ./puzzle { Proposal, Puzzle, replay }
 import ./route { route_to }
 import ./solver { solve }
 
-const max_drafts = 1000
+const max_candidates = 1000
 
-// Drafts with three blocks seldom pass, so after this many it settles for two.
-const ambitious_drafts = 120
+// Candidates with three blocks seldom pass, so after this many it settles for two.
+const ambitious_candidates = 120
 
 // How many positions are kept after each round of pushes.
 const beam_width = 12
 
-// Drafts that take more positions than this to solve are dropped, to keep the wait short.
-const draft_search_limit = 4000
+// Candidates that take more positions than this to solve are dropped, to keep the wait short.
+const candidate_search_limit = 4000
 
 // The same seed always gives the same cellar, and has to go on doing so, since best results are
 // filed under it. pinned/generated.txt has a sample.
 export fn generate(seed: Int) -> Proposal? {
   var rng = random.new(seed)
-  for drafts in 0..max_drafts {
-    blocks = if drafts < ambitious_drafts { 3 } else { 2 }
-    proposal = draft(blocks, edit rng) else continue
+  for tried in 0..max_candidates {
+    blocks = if tried < ambitious_candidates { 3 } else { 2 }
+    proposal = candidate(blocks, edit rng) else continue
     if proposal.issued() is some(puzzle) and is_worth_playing(puzzle) { return proposal }
   }
 
   none
 }
 
-fn draft(blocks: Int, edit rng: Rng) -> Proposal? {
+fn candidate(blocks: Int, edit rng: Rng) -> Proposal? {
   var plan = furnish(blocks, edit rng)
   start = try plan.cellar()
   end = try explore(start, 5 + blocks, edit rng)
@@ -43,7 +43,7 @@ fn draft(blocks: Int, edit rng: Rng) -> Proposal? {
   for block in arrivals[..bays] { plan.rows[block.at.y][block.at.x] = :bay(block.size) }
 
   cellar = try plan.cellar()
-  :solvable(solution) = solve(cellar, draft_search_limit) else return none
+  :solvable(solution) = solve(cellar, candidate_search_limit) else return none
   Proposal { plan, solution }
 }
 

@@ -1,5 +1,5 @@
-// What the maker can do to the drafts. Each change picks a step, from the newest drafts that any tab
-// has saved. One that's made on another screen than the workshop has to `arrive` there first.
+// What the maker can do to the drafts. Each change picks a step, from the newest drafts that any
+// tab has saved. One that's made on another screen than the workshop has to `arrive` there first.
 import ../rules/drafts { Change, Draft, Drafts, Drawing, Step, empty_room }
 import ../rules/grid { Direction, spell }
 import ../rules/names { tidy_name }
@@ -22,7 +22,9 @@ pub fn type_name(id: Int, typed: Str) {
 
 pub fn finish_name() { drawing_board.saved.end_revision() }
 
-pub fn start_new() { drawing_board.saved.take_step(drafts => drafts.adding(empty_room)) }
+pub fn start_new() {
+  drawing_board.saved.take_step(drafts => drafts.adding(empty_room))
+}
 
 pub fn delete(id: Int) {
   drawing_board.saved.take_step(drafts => drafts.deleting(try drafts.position(id)))

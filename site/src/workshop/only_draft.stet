@@ -5,17 +5,18 @@ import ../rules/history { History }
 import ../rules/plan { Plan }
 import ../rules/water { DryingTime }
 
-pub data Draft { plan: Text = "....#.. .4..2@b ....#.. .......", drying_time: DryingTime = 9 }
-pub Draft is Json
+// That draft was just a drawing, and its plan was saved without being checked.
+pub data OldDrawing { plan: Text = "....#.. .4..2@b ....#.. .......", drying_time: DryingTime = 9 }
+pub OldDrawing is Json
 
 // Where Undo and Redo led from it, nearest first.
-data Steps { from: Draft, earlier: List<Draft>, later: List<Draft> }
+data Steps { from: OldDrawing, earlier: List<OldDrawing>, later: List<OldDrawing> }
 Steps is Json { is_saved = true }
 
-fn Draft.drawing(self) -> Drawing? { Drawing.of(try Plan.parse(@plan, @drying_time)) }
+fn OldDrawing.drawing(self) -> Drawing? { Drawing.of(try Plan.parse(@plan, @drying_time)) }
 
-// A list of just this draft, or of the sample if its plan can't be read.
-pub fn Draft.listed(self) -> Drafts { Drafts(@drawing() else sample) }
+// A list of just this drawing, or of the sample if its plan can't be read.
+pub fn OldDrawing.listed(self) -> Drafts { Drafts(@drawing() else sample) }
 
 pub fn read_history(text: Str) -> History? {
   steps = try json.try_decode<Steps>(text)
@@ -26,7 +27,7 @@ pub fn read_history(text: Str) -> History? {
   }
 }
 
-fn redrawing(versions: [Draft]) -> List<Step>? {
+fn redrawing(versions: [OldDrawing]) -> List<Step>? {
   var steps = List<Step>()
   for version in reverse versions {
     steps.push(Step { at: 0, change: :redraw(try version.drawing()) })

@@ -11,7 +11,7 @@ import ./saved_history
 // `on.step` is sent each step by which this tab changes the drafts, including an Undo or a Redo.
 pub helper saved_drafts(on.step: Step) {
   // Before there was a list there was this one draft, which stands in until a list has been saved.
-  live older = storage.slot("draft", only_draft.Draft {}, on.outside_change: catch_up())
+  live older = storage.slot("draft", only_draft.OldDrawing {}, on.outside_change: catch_up())
   live list = storage.slot("drafts", Drafts(sample), on.outside_change: follow())
   live history_watch = storage.watch(saved_history.storage_key, on.outside_change: catch_up())
 
