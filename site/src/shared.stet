@@ -46,7 +46,7 @@ view Shared(plan: Text = "", drying: Int = 0, solution: Text = "", name: Text = 
       name={tidy_name(name)}
       tip="Its solution has been replayed, so it can be done."
       saved_as="{plan} {drying}"
-      solver="maker"
+      solved_by="maker"
     >
       <a class="button primary" href="/cellars" autofocus>"More cellars"</a>
     </Play>

@@ -48,8 +48,8 @@ pub view IceBlock(block: Block, is_delivered: Bool, slide_time: Duration) {
   </g>
 }
 
-// An outline of where a block would stop, and the size that it would be. If another block is there
-// now, the outline is tucked into a corner so as not to hide it.
+// An outline of a square where a block would stop, with the size that the push leaves there, or 0
+// for nothing. If a block is there now, the outline is tucked into a corner so as not to hide it.
 pub view Landing(block: Block, is_tucked: Bool, shows_size: Bool) {
   <g class="landing" transform={placement(block.at)}>
     <g class.tucked={is_tucked}>

@@ -28,7 +28,7 @@ view Splash(square: Square, distance: Int, children: view()) {
   </g>
 }
 
-pub view Puddle(fullness: F64, quarter_turns: Int) {
+view Puddle(fullness: F64, quarter_turns: Int) {
   <path
     class="puddle"
     style.transform="rotate({quarter_turns * 90}deg) scale({0.66 + 0.38 * fullness})"

@@ -26,6 +26,11 @@ pub view Stage(room: Room, children: view(), ...svg) {
   </div>
 }
 
+// A lesson in the help may have no bay. That counts as solved from the start, but it's no win.
+fn is_won(cellar: Cellar) -> Bool {
+  cellar.is_solved() and cellar.blocks.any(block => block.is_delivered(cellar.room))
+}
+
 // Its children are drawn over the ice, and under the porter.
 pub view Scene(cellar: Cellar, facing: Direction, children: view()) {
   <Puddles water={cellar.water} splashed_from={cellar.porter}/>
@@ -44,11 +49,7 @@ pub view Scene(cellar: Cellar, facing: Direction, children: view()) {
   }
   <Shelves room={cellar.room} blocks={cellar.blocks}/>
   children()
-  <Porter
-    at={cellar.porter}
-    facing={facing}
-    is_cheering={cellar.is_solved() and cellar.blocks.any(block => block.is_delivered(cellar.room))}
-  />
+  <Porter at={cellar.porter} facing={facing} is_cheering={is_won(cellar)}/>
   <Countdowns water={cellar.water}/>
 }
 

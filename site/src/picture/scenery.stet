@@ -52,7 +52,7 @@ pub view Ground(room: Room) {
   }
 }
 
-pub view Flagstone(kind: Int) {
+view Flagstone(kind: Int) {
   <rect class="mortar" x="-50.5" y="-50.5" width="101" height="101"/>
   <rect class="stone stone-{kind}" x="-48" y="-48" width="96" height="96" rx="8"/>
   <path class="bevel" d="M-45 36v-75q0-6 6-6h75"/>
@@ -73,7 +73,7 @@ view WallFace() {
   <rect x="-50" y="-50" width="100" height="26" fill="url(#shade)"/>
 }
 
-pub view Barrel() {
+view Barrel() {
   <ellipse class="shadow" cy="36" rx="42" ry="11"/>
   <path class="staves" d="M-33-28q-13 29 0 58q33 22 66 0q13-29 0-58z"/>
   <path class="grain" d="M-18-18q-6 28 0 56M0-14v55M18-18q6 28 0 56"/>

@@ -4,7 +4,7 @@ import widgets/shortcuts
 import ../rules/advice { Advice }
 import ../shell { Heading, Shell }
 import ./board { Board }
-import ./commands { Order, all_keys }
+import ./commands { Request, all_keys }
 import ./docket { Docket }
 import ./pad { Pad }
 import ./session { session }
@@ -28,8 +28,8 @@ pub view Bench(
 ) {
   var listener = shortcuts.Listener()
 
-  fn obey(order: Order) {
-    match order {
+  fn obey(request: Request) {
+    match request {
       :move(direction) => game.move(direction)
       :undo => game.take_back()
       :redo => game.redo()
@@ -40,7 +40,7 @@ pub view Bench(
 
   <Shell
     name={name}
-    on.keydown={if @listener.press(event, all_keys) is some(order) { obey(order) }}
+    on.keydown={if @listener.press(event, all_keys) is some(request) { obey(request) }}
   >
     <main class="bench">
       <Heading above={place} name={name}/>

@@ -2,9 +2,10 @@
 import widgets/shortcuts { Command }
 import ../rules/grid { Direction }
 
-pub type Order = move(Direction) | undo | redo | restart | hint
+// What the player asks for by pressing a key.
+pub type Request = move(Direction) | undo | redo | restart | hint
 
-const move_keys: List<Command<Order>> = [
+const move_keys: List<Command<Request>> = [
   Command { id: :move(:up), label: "Move up", keys: "up" },
   Command { id: :move(:down), label: "Move down", keys: "down" },
   Command { id: :move(:left), label: "Move left", keys: "left" },
@@ -15,7 +16,7 @@ const move_keys: List<Command<Order>> = [
   Command { id: :move(:right), label: "Move right", keys: "d" },
 ]
 
-pub const tool_keys: List<Command<Order>> = [
+pub const tool_keys: List<Command<Request>> = [
   Command { id: :undo, label: "Undo", keys: "z" },
   Command { id: :redo, label: "Redo", keys: "y" },
   Command { id: :restart, label: "Restart", keys: "r" },
@@ -23,13 +24,13 @@ pub const tool_keys: List<Command<Order>> = [
 ]
 
 // These are what people try out of habit.
-const editor_keys: List<Command<Order>> = [
+const habitual_keys: List<Command<Request>> = [
   Command { id: :undo, label: "Undo", keys: "mod+z" },
   Command { id: :redo, label: "Redo", keys: "mod+shift+z" },
 ]
 
-pub const all_keys: List<Command<Order>> = move_keys + tool_keys + editor_keys
+pub const all_keys: List<Command<Request>> = move_keys + tool_keys + habitual_keys
 
 // The workshop has these too.
-pub const history_keys: List<Command<Order>> =
+pub const history_keys: List<Command<Request>> =
   all_keys.filter(command => command.id is :undo | :redo)

@@ -12,14 +12,15 @@ import ./session { session }
 import ./victory { Victory }
 
 // The best result and any unfinished attempt are kept under `saved_as`. Only a linked cellar may
-// have no name. `solver` is whose solution it has. The children are the ways to go on after a win.
+// have no name. `solved_by` is who the replay's heading names. The children are the ways to go on
+// after a win.
 pub view Play(
   puzzle: Puzzle,
   place: Str,
   name: Str,
   tip: Str,
   saved_as: Str,
-  solver: Str = "foreman",
+  solved_by: Str = "foreman",
   children: view(),
 ) {
   var saved_moves = progress.unfinished(saved_as)
@@ -67,7 +68,7 @@ pub view Play(
       <Victory moves={@game.attempt.moves.size} par={puzzle.par()}>children()</Victory>
     }
     if @is_watching {
-      <Replay puzzle={puzzle} solver={solver} on.close={@is_watching = false}/>
+      <Replay puzzle={puzzle} solved_by={solved_by} on.close={@is_watching = false}/>
     }
   </Bench>
 }

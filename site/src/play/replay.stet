@@ -6,7 +6,7 @@ import ../rules/puzzle { Puzzle }
 
 const pace = 600ms
 
-pub view Replay(puzzle: Puzzle, solver: Str, on.close) {
+pub view Replay(puzzle: Puzzle, solved_by: Str, on.close) {
   var shown = 0
   var is_playing = true
   live moves = puzzle.solution[..@shown]
@@ -32,7 +32,7 @@ pub view Replay(puzzle: Puzzle, solver: Str, on.close) {
     @is_playing = not @is_playing
   }
 
-  <Panel title="The {solver}'s solution" on.close={on.close()}>
+  <Panel title="The {solved_by}'s solution" on.close={on.close()}>
     <div class="screen">
       <Stage room={puzzle.start.room} id="replay" role="img" aria-label="The solution">
         <Scene cellar={puzzle.after(@moves)} facing={@moves.last() else :down}/>

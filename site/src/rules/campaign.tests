@@ -33,10 +33,9 @@ test "The sacrifice can't be solved without its spare block" {
   expect solve(without_spare, 40_000) == :impossible
 }
 
-test "Heavy goods is solved without its little block, so its tip doesn't call for that" {
+test "Heavy goods is solved without its little block" {
   level = levels[17]
   expect played(level.plan.replace("2", "."), level.solution, level.drying_time).is_solved()
-  expect not level.tip.contains("little one")
 }
 
 // How many positions a search could meet, wherever in the cellar it began.

@@ -1,4 +1,5 @@
-// A short list of numbers, by which the solver knows a position that it has already seen.
+// A short list of numbers, by which a position is known again. The solver uses it to skip those
+// that it has seen, and hints to tell that a cellar is on the issued solution.
 import ./cellar { Cellar }
 import ./grid { Square }
 import ./ice { Block }

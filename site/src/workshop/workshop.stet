@@ -28,10 +28,10 @@ view Workshop() at "/workshop" {
   fn hear(event: KeyEvent) {
     // A select counts as a text field, but only Name, which has a selection, needs these keys.
     key = KeyEvent { ..event, in_text_field: event.selection is not none }
-    order = @listener.press(key, history_keys) else return
+    request = @listener.press(key, history_keys) else return
     if event.repeat { return }
-    if order == :undo and drawing_board.saved.can_undo { drawing_board.saved.undo() }
-    if order == :redo and drawing_board.saved.can_redo { drawing_board.saved.redo() }
+    if request == :undo and drawing_board.saved.can_undo { drawing_board.saved.undo() }
+    if request == :redo and drawing_board.saved.can_redo { drawing_board.saved.redo() }
   }
 
   <Shell name="The workshop" on.keydown={hear(event)}>
