@@ -18,7 +18,7 @@ fn history_of(moves: [Direction], start: Cellar) -> undo.History<Attempt> {
   var history = undo.History<Attempt>.new(), attempt = Attempt(start)
   for direction in moves {
     history.record(attempt)
-    attempt.move(direction) catch _ { panic("one of an attempt's moves was refused") }
+    attempt.must_move(direction)
   }
 
   history

@@ -69,11 +69,11 @@ fn through_next_push(moves: [Direction], cellar: Cellar) -> List<Direction> {
   proved require solves(moves, cellar)
   claim is_safe(result, cellar) and (result.size > 0 or cellar.is_solved())
 
-  var steps = List<Direction>(), square = cellar.porter
+  var steps = List<Direction>(), now = cellar
   for direction in moves {
     steps.push(direction)
-    square = square.next(direction)
-    if cellar.block_at(square) is not none { break }
+    if now.is_push(direction) { break }
+    now.must_move(direction)
   }
 
   proof the_rest_solves(moves, cellar, steps.size)

@@ -43,6 +43,12 @@ pub fn Attempt.move(edit self, direction: Direction) fails Obstacle {
   @moves.push(direction)
 }
 
+// Makes a move that's known to be allowed.
+pub fn Attempt.must_move(edit self, direction: Direction) {
+  @cellar.must_move(direction)
+  @moves.push(direction)
+}
+
 // Whether the square has a block of this size, or has none if that's 0.
 spec fn is_left_in(cellar: Cellar, landing: Block) -> Bool {
   if landing.size == 0 { return not is_occupied(cellar.blocks, landing.at) }

@@ -102,6 +102,18 @@ pub fn Cellar.moved(self, direction: Direction) -> Cellar? {
   next
 }
 
+// Makes a move that's known to be allowed, such as one of a solution's.
+pub fn Cellar.must_move(edit self, direction: Direction) {
+  claim identical(some(self), (old self).moved(direction))
+
+  @move(direction) catch _ { panic("a move that had to be allowed was refused") }
+}
+
+// Whether there's a block in the porter's way, which may or may not budge.
+pub fn Cellar.is_push(self, direction: Direction) -> Bool {
+  @block_at(@porter.next(direction)) is not none
+}
+
 spec fn is_on_a_trail(square: Square, before: [Block], after: [Block]) -> Bool {
   any i, block in before {
     i < after.size and after[i].at != block.at and square.is_on_path(block.at, after[i].at)

@@ -5,7 +5,7 @@ import ./fingerprint {
   alike_means_one_fingerprint, describes, fingerprint, one_fingerprint_means_alike,
 }
 import ./grid { Direction }
-import ./likeness { alike_cellars_stay_alike, look_alike }
+import ./likeness { alike_cellars_stay_alike, is_same_place, look_alike }
 import ./puzzle { Puzzle, reached, solves, the_rest_solves }
 
 // Whether the cellar looks as it does after this many of the solution's moves.
@@ -36,7 +36,7 @@ pub fn last_on_the_solution(puzzle: Puzzle, played: [Direction]) -> (Int, List<D
     invariant 0 <= met <= made and end_on_the_solution(played[..met], puzzle)
     invariant every since in met + 1..=made { not end_on_the_solution(played[..since], puzzle) }
 
-    cellar.move(direction) catch _ { panic("one of the moves was refused") }
+    cellar.must_move(direction)
     if course.point_of(cellar) is not none { met = made + 1 }
   }
 
@@ -60,10 +60,6 @@ spec fn is_key(key: [Int], point: Int, puzzle: Puzzle) -> Bool {
     and describes(key, there)
 }
 
-spec fn is_same_place(a: Cellar, b: Cellar) -> Bool {
-  a.room == b.room and a.water.drying_time == b.water.drying_time
-}
-
 fn Course.new(puzzle: Puzzle) -> Course {
   claim identical(result.puzzle, puzzle)
 
@@ -73,7 +69,7 @@ fn Course.new(puzzle: Puzzle) -> Course {
     invariant identical(some(cellar), reached(puzzle.start, puzzle.solution[..made]))
     invariant is_same_place(cellar, puzzle.start) and is_index(latest, made, puzzle)
 
-    cellar.move(direction) catch _ { panic("one of the solution's moves was refused") }
+    cellar.must_move(direction)
     latest[fingerprint(cellar)] = made + 1
   }
 
@@ -118,7 +114,7 @@ fn Course.way_from(self, start: Cellar) -> List<Direction> {
     point = @point_of(cellar) else panic("the cellar has left the solution")
     direction = @puzzle.solution.get(point) else return moves
     spec before = cellar
-    cellar.move(direction) catch _ { panic("one of the solution's moves was refused") }
+    cellar.must_move(direction)
     proof its_move_stays_on_the_solution(before, cellar, point, @puzzle)
     moves.push(direction)
   }

@@ -3,7 +3,7 @@
 import ./cellar { Cellar }
 import ./grid { Square }
 import ./ice { Block }
-import ./likeness { look_alike }
+import ./likeness { is_same_place, look_alike }
 import ./room { max_layers }
 import ./water { max_drying_time }
 
@@ -116,8 +116,7 @@ pub proof fn alike_means_one_fingerprint(a: Cellar, of_a: [Int], b: Cellar, of_b
 
 // No position is mistaken for one that looks different.
 pub proof fn one_fingerprint_means_alike(numbers: [Int], a: Cellar, b: Cellar) {
-  require a.room == b.room, a.water.drying_time == b.water.drying_time
-  require describes(numbers, a), describes(numbers, b)
+  require is_same_place(a, b), describes(numbers, a), describes(numbers, b)
   claim look_alike(a, b)
 
   prove shows(a, a.porter, 0)

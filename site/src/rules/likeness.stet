@@ -5,13 +5,17 @@ import ./grid { Direction, Square }
 import ./ice { Block }
 import ./room { Room }
 
+// Whether two cellars agree in the things that no move changes.
+pub spec fn is_same_place(a: Cellar, b: Cellar) -> Bool {
+  a.room == b.room and a.water.drying_time == b.water.drying_time
+}
+
 // They may list their blocks in different orders, and differ in what has melted or dried.
 pub spec fn look_alike(a: Cellar, b: Cellar) -> Bool {
-  a.room == b.room
+  is_same_place(a, b)
     and a.porter == b.porter
     and has_ice_of(a, b)
     and has_ice_of(b, a)
-    and a.water.drying_time == b.water.drying_time
     and every square: Square { a.water.moves_left(square) == b.water.moves_left(square) }
 }
 

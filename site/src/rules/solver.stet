@@ -2,7 +2,9 @@
 import ./cellar { Cellar }
 import ./fingerprint { describes, fingerprint, one_fingerprint_means_alike }
 import ./grid { Direction }
-import ./likeness { alike_cellars_allow_the_same, alike_cellars_stay_alike, look_alike }
+import ./likeness {
+  alike_cellars_allow_the_same, alike_cellars_stay_alike, is_same_place, look_alike,
+}
 import ./puzzle { is_solvable, reached, solves, the_rest_solves }
 import ./supply { lacks_ice, looks_lost }
 
@@ -50,7 +52,7 @@ pub fn solve(start: Cellar, limit: Int) -> Verdict {
 
       var next = cellar
       next.move(direction) catch _ { continue }
-      if cellar.block_at(next.porter) is not none {
+      if cellar.is_push(direction) {
         if next.is_solved() {
           proof solutions_lie_deeper(found, done, start)
           return :solvable(moves_to(parent, steps) + [direction])

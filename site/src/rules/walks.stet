@@ -12,19 +12,15 @@ pub type Leg { walk: List<Direction>, end: Square, push: Direction }
 pub fn legs_of(moves: [Direction], start: Cellar) -> List<Leg> {
   var cellar = start, legs = List<Leg>(), walked_from = 0
   for made, direction in moves {
-    if is_push(direction, cellar) {
+    if cellar.is_push(direction) {
       legs.push(Leg { walk: moves[walked_from..made], end: cellar.porter, push: direction })
       walked_from = made + 1
     }
 
-    follow([direction], edit cellar)
+    cellar.must_move(direction)
   }
 
   legs
-}
-
-fn is_push(direction: Direction, cellar: Cellar) -> Bool {
-  cellar.block_at(cellar.porter.next(direction)) is not none
 }
 
 // This is the leg's own walk if that's as short as any, and no block has landed in its way.
@@ -40,7 +36,7 @@ pub fn with_shortest_walks(legs: [Leg], start: Cellar) -> List<Direction> {
   for leg in legs {
     walk = leg.shortest_walk(cellar) else break
     follow(walk, edit cellar)
-    if not is_push(leg.push, cellar) { break }
+    if not cellar.is_push(leg.push) { break }
     cellar.move(leg.push) catch _ { break }
     moves += walk + [leg.push]
   }
@@ -83,8 +79,8 @@ fn Leg.walk_that_waits(self, cellar: Cellar, rest: [Direction]) -> List<Directio
 fn ice_moves_alike(hasty: Cellar, as_made: Cellar, moves: [Direction]) -> Bool {
   var one = copy hasty, other = copy as_made
   for direction in moves[..min(moves.size, hasty.water.drying_time)] {
-    follow([direction], edit one)
-    follow([direction], edit other)
+    one.must_move(direction)
+    other.must_move(direction)
     if one.blocks != other.blocks { return false }
   }
 
@@ -92,7 +88,5 @@ fn ice_moves_alike(hasty: Cellar, as_made: Cellar, moves: [Direction]) -> Bool {
 }
 
 fn follow(moves: [Direction], edit cellar: Cellar) {
-  for direction in moves {
-    cellar.move(direction) catch _ { panic("one of the moves was refused") }
-  }
+  for direction in moves { cellar.must_move(direction) }
 }

@@ -56,9 +56,7 @@ spec fn is_followed(from: Found, direction: Direction, found: [Found]) -> Bool {
 
 spec fn is_breadth_first(found: [Found], done: Int, start: Cellar) -> Bool {
   are_unsolved = every it in found {
-    not it.cellar.is_solved()
-      and it.cellar.room == start.room
-      and it.cellar.water.drying_time == start.water.drying_time
+    not it.cellar.is_solved() and is_same_place(it.cellar, start)
   }
 
   are_in_order = every i, earlier in found {
@@ -90,8 +88,7 @@ proof fn a_seen_position_is_covered(
   start: Cellar,
 ) {
   require is_breadth_first(found, done, start), done < found.size, are_all_found(seen, found)
-  require cellar.room == start.room, cellar.water.drying_time == start.water.drying_time
-  require describes(key, cellar)
+  require is_same_place(cellar, start), describes(key, cellar)
   claim if seen.has(key) { is_covered(cellar, found[done].depth + 1, found) }
 
   prove every it in found {
