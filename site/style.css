@@ -1,5 +1,25 @@
 @import "stet/look";
 
+/* Tailwind is here only to give media queries names, which any sheet uses as `@variant phone { … }`.
+   Its reset and its classes would restyle the page, so they're left out, and its theme is emptied. */
+@import "tailwindcss/theme.css" layer(theme);
+@theme { --*: initial; }
+
+/* A phone that's held sideways, which has room beside the cellar but very little height. */
+@custom-variant sideways-phone (@media (35rem <= width <= 60rem) and (height <= 30rem));
+
+/* A phone that's held either way, or any window that's as narrow. */
+@custom-variant phone {
+  @media (max-width: 52rem) { @slot; }
+  @variant sideways-phone { @slot; }
+}
+
+/* The narrowest phones, upright or sideways. */
+@custom-variant narrowest-phone {
+  @media (width < 22rem) { @slot; }
+  @variant sideways-phone { @media (width < 40rem) { @slot; } }
+}
+
 @palette { color: #f0b04a; gray: warm }
 
 /* A cellar is dark whatever the device prefers. */

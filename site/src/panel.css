@@ -9,6 +9,6 @@
 .top { display: flex; align-items: center; justify-content: space-between }
 h2 { margin: 0; font: 700 1.5rem var(--font-heading) }
 
-@media (35rem <= width <= 60rem) and (height <= 30rem) {
+@variant sideways-phone {
   .panel { max-height: calc(100dvh - 1rem); padding: 0.5rem 1rem }
 }

@@ -12,7 +12,7 @@ hgroup { display: block; margin: 1rem 0 0.7rem }
 hgroup p { margin: 0; color: var(--amber); font-size: 0.78rem; font-weight: 600; letter-spacing: 0.1em; text-transform: uppercase }
 h1 { margin: 0; font-size: 2rem; line-height: 1.15; white-space: pre-wrap; overflow-wrap: anywhere }
 
-@media (max-width: 52rem), (35rem <= width <= 60rem) and (height <= 30rem) {
+@variant phone {
   .frame { padding: 0 0.7rem 1rem }
   .name { min-height: 2.8rem; font-size: 1.05rem }
   nav { order: 1; flex-wrap: wrap; justify-content: space-between; width: 100% }
@@ -22,14 +22,14 @@ h1 { margin: 0; font-size: 2rem; line-height: 1.15; white-space: pre-wrap; overf
 }
 
 /* The bar closes up on the narrowest phones, so that it needs no more rows. */
-@media (width < 22rem), (35rem <= width < 40rem) and (height <= 30rem) {
+@variant narrowest-phone {
   .name { gap: 0.4rem; font-size: 0.95rem }
   nav { gap: 0 }
   nav a { gap: 0.25rem; font-size: 0.8rem }
 }
 
 /* A phone that's held sideways has height for only one row. */
-@media (35rem <= width <= 60rem) and (height <= 30rem) {
+@variant sideways-phone {
   .frame { padding-bottom: 0.35rem }
   header { flex-wrap: nowrap; min-height: 2.55rem; margin-bottom: 0.35rem }
   .name { min-height: 0; font-size: 0.95rem; line-height: 1 }

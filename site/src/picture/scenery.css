@@ -19,11 +19,11 @@
 .grain { fill: none; stroke: #3a201077; stroke-width: 2 }
 .hoop { fill: none; stroke: #352c29; stroke-width: 6 }
 
-.hollow { fill: #3f2712; stroke: #ffcd62; stroke-width: 6 }
-.straw { stroke: #a5762a; stroke-width: 2.5; stroke-linecap: round }
-.stencil { fill: #ffcd62; font-size: 48px }
+.bay .hollow { fill: #3f2712; stroke: #ffcd62; stroke-width: 6 }
+.bay .straw { stroke: #a5762a; stroke-width: 2.5; stroke-linecap: round }
+.bay .stencil { fill: #ffcd62; font-size: 48px }
 
-.covering .plank { transform: translateY(-33px) scaleY(0.45) }
+.shelf.covering .plank { transform: translateY(-33px) scaleY(0.45) }
 .legs { stroke: #4f2d14; stroke-width: 8 }
 .bottle { fill: #2f6b45; stroke: #173523; stroke-width: 2 }
 .jam { fill: #a82f3c; stroke: #54151c; stroke-width: 2 }

@@ -1,5 +1,5 @@
 /* On a phone held sideways, the cellar has the whole height, and all else is stacked beside it. */
-@media (35rem <= width <= 60rem) and (height <= 30rem) {
+@variant sideways-phone {
   .bench {
     --stage-height: calc(100dvh - 3.25rem);
 

@@ -25,7 +25,7 @@ dt { color: #74583a; font-size: 0.72rem; letter-spacing: 0.08em; text-transform:
 dd { margin: 0; color: inherit; font-size: 1.7rem; font-weight: 700; line-height: 1.1; font-variant-numeric: tabular-nums }
 p { margin: 0.6rem 0 0; color: #17587f; font-weight: 700; text-align: center }
 
-@media (max-width: 52rem), (35rem <= width <= 60rem) and (height <= 30rem) {
+@variant phone {
   .docket { display: grid; grid-template-columns: 1fr 1fr; gap: 0 1rem; padding: 0.5rem 1rem 1rem; rotate: none }
   h2 { display: none }
   ul { grid-row: span 2; align-self: center; margin: 0 }
@@ -40,7 +40,7 @@ p { margin: 0.6rem 0 0; color: #17587f; font-weight: 700; text-align: center }
   dl { flex-wrap: wrap }
 }
 
-@media (35rem <= width <= 60rem) and (height <= 30rem) {
+@variant sideways-phone {
   .docket { gap: 0 0.6rem; padding: 0.25rem 0.7rem 0.6rem; line-height: 1.2 }
   ul { max-height: 3.4rem; overflow-y: auto }
   li { gap: 0.3rem; font-size: 0.9rem }

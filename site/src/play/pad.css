@@ -6,7 +6,7 @@ button { height: auto; box-shadow: 0 3px #0008; font-size: 1.2rem; touch-action:
 .to-right { grid-area: right }
 p { margin: 0; color: var(--faded); font-size: 0.85rem; text-align: center; text-wrap: balance }
 
-@media (35rem <= width <= 60rem) and (height <= 30rem) {
+@variant sideways-phone {
   .pad { grid-template: "left up down right" 2.2rem / 1fr 1fr 1fr 1fr; gap: 0.4rem; margin: 0.3rem 0 }
   button { padding: 0 }
   p { font-size: 0.7rem; line-height: 1.2 }

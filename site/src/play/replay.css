@@ -4,6 +4,6 @@
 input { flex: 1; min-width: 0 }
 .position { min-width: 4rem; text-align: right; font-variant-numeric: tabular-nums }
 
-@media (35rem <= width <= 60rem) and (height <= 30rem) {
+@variant sideways-phone {
   .screen { --stage-height: calc(100dvh - 7.8rem); margin: 0.3rem 0 }
 }

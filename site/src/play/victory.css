@@ -21,13 +21,13 @@ p { margin: 0; color: var(--faded) }
   from { opacity: 0; translate: 0 -1.5rem }
 }
 
-@media (max-width: 52rem), (35rem <= width <= 60rem) and (height <= 30rem) {
+@variant phone {
   .victory { inset: -3.6rem 0 auto; gap: 0.6rem; justify-content: space-between; width: auto; padding: 0.5rem 0.7rem }
   .award, h2 { font-size: 1.15rem }
   p { font-size: 0.8rem }
 }
 
-@media (35rem <= width <= 60rem) and (height <= 30rem) {
+@variant sideways-phone {
   .victory { position: static; gap: 0.4rem; margin-bottom: 0.3rem; padding: 0.25rem 0.5rem; line-height: 1.2 }
   .award, h2 { font-size: 1rem }
 }

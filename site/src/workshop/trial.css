@@ -1,3 +1,3 @@
-@media (35rem <= width <= 60rem) and (height <= 30rem) {
+@variant sideways-phone {
   button { font-size: 0.75rem }
 }
