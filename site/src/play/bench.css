@@ -8,21 +8,23 @@
       "stage status status" 1fr
       "stage victory victory"
       "stage docket docket"
-      "stage history help"
+      "stage move-tools more-tools"
       "stage pad pad"
-      "stage advice advice"
+      "stage pad-caption pad-caption"
       / minmax(0, 1fr) 12rem 8rem;
     gap: 0 0.4rem;
   }
 
-  .scene, .bench > aside { display: contents }
+  .scene, .bench > .sidebar { display: contents }
   .scene > :global(.stage) { grid-area: stage; height: var(--stage-height); margin-right: 0.2rem }
   .scene > :global(.victory) { grid-area: victory }
-  aside > :global(.docket) { grid-area: docket }
-  aside > :global(.pad) { grid-area: pad }
-  aside:has(> :global(button)) > :global(.pad) { grid-column-end: span 1 }
-  aside > :global(button) { grid-area: pad / help; height: 2.2rem; margin-top: 0.3rem }
-  aside > :global(p) { grid-area: advice }
+  .sidebar :global(.docket) { grid-area: docket }
+  .sidebar :global(.pad) { grid-area: pad }
+  .sidebar :global(.pad-caption) { grid-area: pad-caption }
+
+  /* Where there's an Edit a copy, it takes the right of the arrows' row. A trial has none. */
+  .sidebar :global(.edit-a-copy) { grid-row: pad; grid-column: more-tools; height: 2.2rem; margin-top: 0.3rem }
+  .sidebar:has(:global(.edit-a-copy)) :global(.pad) { grid-column: move-tools }
 
   .bench > :global(hgroup) { grid-area: heading; margin: 0 }
   .bench > :global(hgroup p) { font-size: 0.68rem; line-height: 1.2 }
@@ -41,7 +43,8 @@
 
   .scene > :global(.message p) { font-size: 0.9rem; line-height: 1.2 }
 
-  .tools { grid-area: history; margin-top: 0.3rem }
-  .tools + .tools { grid-area: help }
+  .move-tools { grid-area: move-tools }
+  .more-tools { grid-area: more-tools }
+  .tools { margin-top: 0.3rem }
   .tools :global(button) { gap: 0; padding: 0.25rem 0 }
 }

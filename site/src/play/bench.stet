@@ -10,8 +10,8 @@ import ./pad { Pad }
 import ./session { session }
 import ./status { Status }
 
-// `targets` go beside the count of moves, `more_tools` are the second row of buttons, `last_tool`
-// follows the arrows, and `result` shows after a win.
+// `targets` go beside the count of moves, `more_tools` are the second row of buttons,
+// `edit_a_copy` is that button if there is one, and `result` shows after a win.
 pub view Bench(
   game: session,
   place: Str,
@@ -22,7 +22,7 @@ pub view Bench(
   on.hint,
   targets: view(),
   more_tools: view(),
-  last_tool: view(),
+  edit_a_copy: view(),
   result: view(),
   children: view(),
 ) {
@@ -49,9 +49,9 @@ pub view Bench(
         <Status game={game} advice={advice} is_thinking={is_thinking} tip={tip}/>
         if game.is_solved { result() }
       </div>
-      <aside>
+      <aside class="sidebar">
         <Docket attempt={game.attempt}>targets()</Docket>
-        <div class="tools">
+        <div class="tools move-tools">
           <button disabled={not game.can_undo} on.click={game.take_back()}>
             <Icon name={icons.undo_2}/>"Undo"
           </button>
@@ -62,9 +62,9 @@ pub view Bench(
             <Icon name={icons.rotate_ccw}/>"Restart"
           </button>
         </div>
-        <div class="tools">more_tools()</div>
+        <div class="tools more-tools">more_tools()</div>
         <Pad on.move={game.move(value)}/>
-        last_tool()
+        edit_a_copy()
       </aside>
     </main>
     children()

@@ -21,5 +21,5 @@ pub view Pad(on.move: Direction) {
       </button>
     }
   </div>
-  <p>"Use the arrow keys, swipe, or tap a square to walk there."</p>
+  <p class="pad-caption">"Use the arrow keys, swipe, or tap a square to walk there."</p>
 }

@@ -40,7 +40,7 @@ pub view Play(
     if not @game.is_solved { @foreman.ask() }
   }
 
-  fn edit_a_copy() {
+  fn copy_to_workshop() {
     changes.start_copy(puzzle, name)
     router.push("/workshop")
   }
@@ -61,8 +61,10 @@ pub view Play(
       </button>
       <button on.click={@is_watching = true}><Icon name={icons.play}/>"Solution"</button>
     }
-    view last_tool() {
-      <button on.click={edit_a_copy()}><Icon name={icons.pencil}/>"Edit a copy"</button>
+    view edit_a_copy() {
+      <button class="edit-a-copy" on.click={copy_to_workshop()}>
+        <Icon name={icons.pencil}/>"Edit a copy"
+      </button>
     }
     view result() {
       <Victory moves={@game.attempt.moves.size} par={puzzle.par()}>children()</Victory>

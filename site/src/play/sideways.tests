@@ -161,7 +161,7 @@ test "a trial fits from its start to its win, and so does the way back" {
   ]
 
   expect_to_fit(tab, controls)
-  expect not tab.overflows_horizontally(css(".tools + .tools"))
+  expect not tab.overflows_horizontally(css(".more-tools"))
   play(tab, "LLULLLDRRRRR")
   expect_to_fit(tab, controls + [css(".victory")])
   tab.resize(340, 640)
