@@ -1,5 +1,6 @@
-import test_tabs { becomes_true, open_tab, wait }
+import test_tabs { open_tab, wait }
 import ./reading { play, status, text_of }
+import ./waiting { await_cellar }
 
 data NoWorkers {}
 
@@ -30,5 +31,5 @@ test "with no worker, a generated cellar isn't said not to exist, and can be ask
   expect text_of(tab, "h1") == "The foreman can't be reached"
   Threads.has_workers.answer_next(true)
   tab.click("Try again")
-  expect becomes_true(1m, () => tab.is_visible("Delivery note"))
+  await_cellar(tab)
 }

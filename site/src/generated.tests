@@ -1,15 +1,12 @@
-import test_tabs { BrowserTab, becomes_true, css, open_blank_tab, open_tab, wait }
+import test_tabs { css, open_blank_tab, open_tab, wait }
 import time
 import ./play/narration { narrate }
 import ./reading { play, text_of }
 import ./rules/grid { spell }
 import ./rules/helpers { played }
+import ./waiting { await_cellar }
 
 with test_tabs
-
-fn await_cellar(tab: BrowserTab) {
-  expect becomes_true(1m, () => tab.is_visible("Delivery note"))
-}
 
 test "a random cellar can be played to the end, and leads on to another with its own address" {
   set_time_limit(2m)

@@ -1,11 +1,12 @@
-import test_tabs { BrowserTab, becomes_true, css, open_blank_tab, open_tab, wait }
+import test_tabs { BrowserTab, css, open_blank_tab, open_tab, wait }
 import ./reading { play }
+import ./waiting { ask_for_hint, await_cellar, await_foreman }
 
 with test_tabs
 
 fn settled_screen(tab: BrowserTab) -> Text {
   wait(1s)
-  expect becomes_true(1m, () => not tab.is_visible("One moment"))
+  if tab.address() == "/daily" { await_cellar(tab) }
   tab.screen()
 }
 
@@ -74,10 +75,10 @@ fn open_screen(screen: Screen, tab: BrowserTab) {
   if screen == :win { play(tab, "RRRURD") }
   if screen == :way_back {
     play(tab, "RRRR")
-    tab.press("h")
+    ask_for_hint(tab)
   }
 
-  expect becomes_true(30s, () => not tab.screen().contains("The foreman is t"))
+  await_foreman(tab)
 }
 
 test "from 320 pixels up, every screen fits, upright or sideways, with a mouse or a finger" {

@@ -1,6 +1,7 @@
 import random
-import test_tabs { becomes_true, css, open_tab }
+import test_tabs { css, open_tab }
 import ../reading { drawn, move_count, play, status, text_of }
+import ../waiting { await_cellar }
 
 with test_tabs
 
@@ -123,7 +124,7 @@ test "where one block melts away and another stays, the one outline has the size
   )
 
   tab = open_tab(address)
-  expect becomes_true(1m, () => tab.is_visible(css("#board")))
+  await_cellar(tab)
   play(tab, letters)
   expect drawn(tab, "landing") == [outline]
 }

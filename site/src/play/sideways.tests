@@ -1,7 +1,8 @@
 // Playing on a phone that's held sideways.
-import test_tabs { BoundingBox, BrowserTab, becomes_true, css, open_tab }
+import test_tabs { BoundingBox, BrowserTab, css, open_tab }
 import ../reading { play, status }
 import ../rules/campaign { levels }
+import ../waiting { ask_for_hint }
 
 with test_tabs
 
@@ -37,11 +38,6 @@ fn expect_to_fit(tab: BrowserTab, targets: [Text], least_square: F64 = 0.0) {
     expect squares.all(square => is_inside(square, stage) and square.width >= least_square)
     expect not tab.overflows_horizontally(css("html"))
   }
-}
-
-fn ask_for_hint(tab: BrowserTab) {
-  tab.press("h")
-  expect becomes_true(30s, () => status(tab) != "The foreman is thinking…")
 }
 
 fn link(rows: [Text], solution: Str) -> Text {

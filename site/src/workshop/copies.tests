@@ -1,5 +1,6 @@
-import test_tabs { becomes_true, open_tab }
+import test_tabs { open_tab }
 import ../reading { drawn, move_count, play, text_of }
+import ../waiting { await_cellar }
 import ./helpers { entry, listed, marks, own_solution, put, sample, settings, verdict }
 
 with test_tabs
@@ -36,7 +37,7 @@ test "a copy of a link has its name if it has one, its size, and its solution as
 test "a daily or a random cellar can be copied too" {
   set_time_limit(2m)
   tab = open_tab(each("/daily", "/random/7"))
-  expect becomes_true(1m, () => tab.is_visible("Edit a copy"))
+  await_cellar(tab)
   (name, par) = (text_of(tab, "h1"), text_of(tab, "#par"))
   things = ["block", "bay", "shelf"].map(class => drawn(tab, class))
   tab.click("Edit a copy")

@@ -1,9 +1,10 @@
 // What the workshop's tests share.
-import test_tabs { BrowserTab, becomes_true, css, open_tab }
+import test_tabs { BrowserTab, css, open_tab }
 import ../reading { play, text_of }
+import ../waiting { await_foreman }
 
 pub fn verdict(tab: BrowserTab) -> Text {
-  expect becomes_true(30s, () => text_of(tab, "#report") != "The foreman is trying it…")
+  await_foreman(tab)
   text_of(tab, "#report")
 }
 
