@@ -1,4 +1,4 @@
-import test_tabs { css, open_tab }
+import test_tabs { open_tab }
 import ./reading { drawn }
 
 with test_tabs
@@ -16,12 +16,6 @@ test "a spill is drawn with the moves that it has left" {
   tab = open_tab("/cellars/3")
   expect drawn(tab, "splash") == ["3,1", "4,1", "5,1", "6,1"]
   expect drawn(tab, "countdown") == ["3,1 6", "4,1 6", "5,1 6", "6,1 6"]
-}
-
-test "every screen fits a small phone" {
-  tab = open_tab(each("/cellars/20", "/cellars", "/workshop"))
-  tab.resize(340, 640)
-  expect not tab.overflows_horizontally(css("html"))
 }
 
 test "nothing that's clicked or typed at random breaks the page" {

@@ -25,16 +25,8 @@ test "a link in the top bar leads where its address does now, even from its own 
   expect settled_screen(tab) == settled_screen(other)
 }
 
-fn open_on_touch_screen(address: Str) -> BrowserTab {
-  tab = open_blank_tab()
-  tab.add_touch_screen()
-  tab.visit(address)
-  _ = settled_screen(tab)
-  tab
-}
-
 // Nothing scrolls sideways, and each link and button in the top bar is whole and in the window.
-fn expect_to_fit(tab: BrowserTab, width: Int, height: Int) {
+fn expect_no_overhang(tab: BrowserTab, width: Int, height: Int) {
   tab.resize(width, height)
   controls = css("header a, header button")
   boxes = tab.bounding_boxes(controls)
@@ -46,9 +38,13 @@ fn expect_to_fit(tab: BrowserTab, width: Int, height: Int) {
 
 test "the top bar fits a narrow phone, and no screen scrolls sideways" {
   set_time_limit(2m)
-  tab = open_on_touch_screen(each("/", "/cellars", "/cellars/14", "/daily", "/workshop"))
-  expect_to_fit(tab, 320, 568)
-  expect_to_fit(tab, 360, 640)
+  tab = open_blank_tab()
+  if each(true, false) { tab.add_touch_screen() }
+  tab.visit(each("/", "/cellars", "/cellars/14", "/cellars/20", "/daily", "/workshop"))
+  _ = settled_screen(tab)
+  for (width, height) in [(320, 568), (340, 640), (360, 640)] {
+    expect_no_overhang(tab, width, height)
+  }
 }
 
 // The narrowest phones, and each side of every width at which the layout changes.
@@ -90,7 +86,7 @@ test "from 320 pixels up, every screen fits, upright or sideways, with a mouse o
   open_screen(screen, tab)
   for width in widths {
     for height in [320, 800] {
-      expect_to_fit(tab, width, height)
+      expect_no_overhang(tab, width, height)
       expect (width, tab.count(css("dialog")) > 0 and tab.overflows_horizontally(css("dialog")))
         == (width, false)
     }
@@ -106,6 +102,6 @@ test "the narrowest phone has a top bar of two rows, and room for the longest co
   tab.visit("/shared?plan=.@3.a&drying=4#{pacing}RR")
   play(tab, "RR")
   expect tab.texts(css(".docket dd")) == [2, 2, 0].map(more => "{pacing.size + more}")
-  expect_to_fit(tab, 320, 568)
+  expect_no_overhang(tab, 320, 568)
   expect tab.bounding_box("How to play").y < tab.bounding_box(css("header .name img")).y
 }

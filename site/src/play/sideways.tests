@@ -21,7 +21,7 @@ fn is_inside(inner: BoundingBox, outer: BoundingBox) -> Bool {
 
 // On each phone, all of the targets are in the window, none covers another, and the squares are at
 // least `least_square` pixels wide.
-fn expect_to_fit(tab: BrowserTab, targets: [Text], least_square: F64 = 0.0) {
+fn expect_in_view(tab: BrowserTab, targets: [Text], least_square: F64 = 0.0) {
   for (width, height) in phones {
     tab.resize(width, height)
     window = BoundingBox { x: 0.0, y: 0.0, width: F64(width), height: F64(height) }
@@ -48,38 +48,38 @@ test "a cellar and its controls show without scrolling, before and after a hint"
   set_time_limit(2m)
   ten_by_ten = link(["@3.a......"] + List.filled(9, ".".repeat(10)), "RR")
   tab = open_tab(each("/cellars/14", "/cellars/20", ten_by_ten))
-  expect_to_fit(tab, essentials)
+  expect_in_view(tab, essentials)
   ask_for_hint(tab)
-  expect_to_fit(tab, essentials)
+  expect_in_view(tab, essentials)
 }
 
 test "so does the reason that a move was refused" {
   tab = open_tab("/cellars/14")
   play(tab, "R")
   expect status(tab) == "There's no way through there."
-  expect_to_fit(tab, essentials)
+  expect_in_view(tab, essentials)
 }
 
-fn expect_to_fit_throughout(tab: BrowserTab, solution: Str, least_square: F64) {
+fn expect_in_view_throughout(tab: BrowserTab, solution: Str, least_square: F64) {
   // Otherwise the panel would be measured as it drops in.
   tab.set_reduced_motion(true)
-  expect_to_fit(tab, essentials, least_square: least_square)
+  expect_in_view(tab, essentials, least_square: least_square)
   ask_for_hint(tab)
-  expect_to_fit(tab, essentials, least_square: least_square)
+  expect_in_view(tab, essentials, least_square: least_square)
   expect_whole_status(tab)
 
   tab.click("Solution")
   controls: List<Text> = ["Close", "Previous move", "Next move", "Move", css(".position")]
-  expect_to_fit(
+  expect_in_view(
     tab,
     [css("#replay"), css(".controls .primary")] + controls,
     least_square: least_square,
   )
-  expect_to_fit(tab, [css("dialog")])
+  expect_in_view(tab, [css("dialog")])
   tab.click("Close")
 
   play(tab, solution)
-  expect_to_fit(tab, essentials + [css(".victory")], least_square: least_square)
+  expect_in_view(tab, essentials + [css(".victory")], least_square: least_square)
   expect not tab.overflows_horizontally(css(".victory"))
 }
 
@@ -93,7 +93,7 @@ fn expect_whole_status(tab: BrowserTab) {
 test "every numbered cellar fits from its start to its win, with squares of 32 pixels" {
   set_time_limit(2m)
   index = each(0..levels.size)
-  expect_to_fit_throughout(open_tab("/cellars/{index + 1}"), levels[index].solution, 32.0)
+  expect_in_view_throughout(open_tab("/cellars/{index + 1}"), levels[index].solution, 32.0)
 }
 
 test "so does a linked cellar that's widest, tallest, has many bays or has a long way to go" {
@@ -112,7 +112,7 @@ test "so does a linked cellar that's widest, tallest, has many bays or has a lon
   ]
 
   (rows, solution) = cellars[each(0..cellars.size)]
-  expect_to_fit_throughout(open_tab(link(rows, solution)), solution, 0.0)
+  expect_in_view_throughout(open_tab(link(rows, solution)), solution, 0.0)
 }
 
 test "a hint that's too long to show doesn't push the controls away" {
@@ -122,7 +122,7 @@ test "a hint that's too long to show doesn't push the controls away" {
   tab = open_tab(link(rows, (there + back).repeat(4) + there + "L"))
   ask_for_hint(tab)
   expect status(tab).count(",") == 90
-  expect_to_fit(tab, [css("#board"), css(".message"), css("#moves"), "Undo", "Restart", "Hint"])
+  expect_in_view(tab, [css("#board"), css(".message"), css("#moves"), "Undo", "Restart", "Hint"])
 }
 
 test "the way back from a lost cellar fits, and so does every other control" {
@@ -135,7 +135,7 @@ test "the way back from a lost cellar fits, and so does every other control" {
     css(".docket li"),
   ]
 
-  expect_to_fit(tab, essentials + others)
+  expect_in_view(tab, essentials + others)
   expect_whole_status(tab)
 }
 
@@ -156,10 +156,10 @@ test "a trial fits from its start to its win, and so does the way back" {
     "Back to the workshop",
   ]
 
-  expect_to_fit(tab, controls)
+  expect_in_view(tab, controls)
   expect not tab.overflows_horizontally(css(".more-tools"))
   play(tab, "LLULLLDRRRRR")
-  expect_to_fit(tab, controls + [css(".victory")])
+  expect_in_view(tab, controls + [css(".victory")])
   tab.resize(340, 640)
   expect not tab.overflows_horizontally(css("html"))
 }
@@ -168,7 +168,7 @@ test "so does a cellar with the widest or the tallest name" {
   set_time_limit(2m)
   name = each("W".repeat(40), "a%0A".repeat(20))
   tab = open_tab(link(["@3.a", ".2a.", ".2a."], "RRLLDRLDR") + "&name={name}")
-  expect_to_fit_throughout(tab, "RRLLDRLDR", 32.0)
+  expect_in_view_throughout(tab, "RRLLDRLDR", 32.0)
   tab.resize(340, 640)
   expect not tab.overflows_horizontally(css("html"))
 }
