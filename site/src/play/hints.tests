@@ -92,7 +92,7 @@ test "a hint knows a cellar on the issued solution, however the player got there
   expect ask_for_hint(tab) == "Go down, down, right, then push right."
 }
 
-test "so does the way back" {
+test "the way back ends where the cellar was last on the issued solution, however the player got there" {
   set_time_limit(3m)
   tab = open_tab(big_link)
   play(tab, "RDDRRRRRURD")

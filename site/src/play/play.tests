@@ -129,7 +129,7 @@ test "where one block melts away and another stays, the one outline has the size
   expect drawn(tab, "landing") == [outline]
 }
 
-test "so does an outline in the corner of a square that's taken" {
+test "an outline in the corner of a square that's taken has the size of the block that stays there" {
   tab = open_tab("/shared?plan=@42.5...%20......2a&drying=4&solution=DRRRRRR")
   play(tab, "R")
   expect drawn(tab, "landing") == ["4,0 2", "5,0 4"] and text_of(tab, ".tucked") == "2"

@@ -19,7 +19,7 @@ test "the solution plays to its end, and leaves the player's attempt and score a
   expect move_count(tab) == 2
 }
 
-test "stepping through it pauses it, and stops at each end" {
+test "stepping through the solution pauses it, and stops at each end" {
   tab = open_tab("/")
   tab.click("Solution")
   tab.click("Previous move")

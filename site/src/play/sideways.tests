@@ -53,7 +53,7 @@ test "a cellar and its controls show without scrolling, before and after a hint"
   expect_in_view(tab, essentials)
 }
 
-test "so does the reason that a move was refused" {
+test "the reason that a move was refused shows without scrolling" {
   tab = open_tab("/cellars/14")
   play(tab, "R")
   expect status(tab) == "There's no way through there."
@@ -96,7 +96,7 @@ test "every numbered cellar fits from its start to its win, with squares of 32 p
   expect_in_view_throughout(open_tab("/cellars/{index + 1}"), levels[index].solution, 32.0)
 }
 
-test "so does a linked cellar that's widest, tallest, has many bays or has a long way to go" {
+test "a linked cellar fits to its win if it's widest, tallest, has many bays or has a long way to go" {
   set_time_limit(2m)
   (wall, aisle) = ("#".repeat(9), ".".repeat(10))
   bends: List<Text> = ["{wall}.", aisle, ".{wall}"]
@@ -164,7 +164,7 @@ test "a trial fits from its start to its win, and so does the way back" {
   expect not tab.overflows_horizontally(css("html"))
 }
 
-test "so does a cellar with the widest or the tallest name" {
+test "a cellar with the widest or the tallest name fits from its start to its win" {
   set_time_limit(2m)
   name = each("W".repeat(40), "a%0A".repeat(20))
   tab = open_tab(link(["@3.a", ".2a.", ".2a."], "RRLLDRLDR") + "&name={name}")

@@ -7,11 +7,13 @@ test "a solution counts as far as the last bay, whatever would come after" {
   expect taken(each("RR", "RRLL", "RRR", "RRU"), "@3.a") == 2
 }
 
-test "it doesn't work if it stops short, or a move is refused on the way" {
+test "a solution doesn't work if it stops short, or a move is refused on the way" {
   expect taken(each("", "R", "URR", "RUR"), "@3.a") is none
 }
 
-test "nor does it with no porter or no bay" { expect taken("RR", each(".3.a", "@3..")) is none }
+test "no solution works with no porter or no bay" {
+  expect taken("RR", each(".3.a", "@3..")) is none
+}
 
 test "a trial is kept unless the draft has a working solution that takes no more moves" {
   // The trial takes 4 without its wandering, and so does any solution that pushes the 9 once.

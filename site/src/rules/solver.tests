@@ -2,18 +2,18 @@ import random
 import ./puzzle
 import ./helpers { moves_of, played, random_cellar }
 
-test "it finds the shortest way, or knows that there's none" {
+test "the solver finds the shortest way, or knows that there's none" {
   expect solve(played("@... .3.a"), 1000) == :solvable(moves_of("DRR"))
   expect solve(played("@3..a"), 1000) == :impossible
   expect solve(played("@5.a"), 1000) == :impossible
 }
 
-test "it paces about if the floor has to dry first" {
+test "the solver paces about if the floor has to dry first" {
   :solvable(moves) = solve(played(".@4~~a", drying_time: 4), 1000) else panic("it wasn't solved")
   expect moves.size == 7
 }
 
-test "it doesn't call a cellar impossible just because it gave up" {
+test "the solver doesn't call a cellar impossible just because it gave up" {
   expect solve(played("@... .3.a"), 1) == :undecided
 }
 
@@ -27,7 +27,7 @@ fn can_solve_within(cellar: Cellar, moves: Int) -> Bool {
     })
 }
 
-test "it agrees with trying every sequence of moves" {
+test "the solver agrees with trying every sequence of moves" {
   var rng = random.new(1), solved = 0
   for _ in 0..300 {
     var marks: List<Text> = ["@", "3", "2", "a", "~", "~", "=", ".", ".", ".", ".", "."]
@@ -48,7 +48,7 @@ test "it agrees with trying every sequence of moves" {
 }
 
 // These cellars have up to four blocks of any size, several bays, and any drying time.
-test "it finds as short a solution as the model does, or agrees that there's none" {
+test "the solver finds as short a solution as the model does, or agrees that there's none" {
   set_time_limit(2m)
   var rng = random.new(2), solved = 0, with_several_bays = 0, lost_with_enough_ice = 0
   for _ in 0..3000 {

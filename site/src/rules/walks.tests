@@ -46,7 +46,7 @@ test "a wait goes if the pushes win without it, and the porter walks round the b
   expect short("LRRDRRURR", ".@5~..2a ........", 1) == "RDRRRUR"
 }
 
-test "if the wetter floor fills the last bay at an earlier push, it ends there" {
+test "if the wetter floor fills the last bay at an earlier push, the solution ends there" {
   expect short("LRRRRR", ".@42~~a", 1) == "R"
 }
 

@@ -126,7 +126,7 @@ test "in Name, the keys belong to the field" {
   expect listed(tab) == ["[lazy]"] and marks(tab) == walled
 }
 
-test "anywhere else, the browser's own redo doesn't reach the name" {
+test "outside Name, the browser's own redo doesn't reach the name" {
   tab = named_and_walled()
   tab.press_in("Name", "x")
   tab.press("ctrl+z")
