@@ -52,7 +52,7 @@ test "wherever a block is under a shelf, its size is the only one there, and not
     expect sizes.map(size => size.0) == ["{block.size}"]
     drawn_later = tab.bounding_boxes(css("#board .block ~ :not(.block)"))
     expect not drawn_later.any(box => box.overlaps(sizes[0].1))
-    expect drawn(tab, "shelf").has("{block.at.x},{block.at.y}")
+    expect drawn(tab, "shelf").has("{block.at.x + 1},{block.at.y + 1}")
     return
   }
 }

@@ -1,4 +1,5 @@
 import test_tabs { css, open_tab }
+import ../big_room { big_link }
 import ../reading { drawn, move_count, play, status, text_of }
 import ../waiting { ask_for_hint, await_foreman }
 
@@ -9,7 +10,7 @@ test "a hint is drawn and told, and shortens as it's followed" {
   play(tab, "RRR")
   expect ask_for_hint(tab) == "Go up, right, then push down."
   expect tab.attribute(css("#board polyline"), "points") == "300,100 300,0 400,0"
-  expect drawn(tab, "nudge") == ["4,0"]
+  expect drawn(tab, "nudge") == ["5,1"]
   expect tab.attribute(css(".nudge path"), "transform") == "rotate(90)"
   play(tab, "UR")
   expect status(tab) == "Push down."
@@ -80,11 +81,9 @@ test "a hint's arrow points the way of the push" {
   expect tab.attribute(css(".nudge path"), "transform") == "rotate({angle})"
 }
 
-const big_link = "/shared?plan=@.........%20..........%20..9.....c.%20..........%20..........%20.c.....9..%20..........%20..9.....c.%20..........%20..........&drying=9&solution=DDRRRRRRRDRDDLLLLLLDLDRRRRRR"
-
 test "a hint knows a cellar on the issued solution, however the player got there" {
   set_time_limit(3m)
-  tab = open_tab(big_link)
+  tab = open_tab(big_link())
   play(tab, "RDD")
   expect ask_for_hint(tab) == "Push right."
   tab.click("Restart")
@@ -94,7 +93,7 @@ test "a hint knows a cellar on the issued solution, however the player got there
 
 test "the way back ends where the cellar was last on the issued solution, however the player got there" {
   set_time_limit(3m)
-  tab = open_tab(big_link)
+  tab = open_tab(big_link())
   play(tab, "RDDRRRRRURD")
   expect ask_for_hint(tab) == "There's no way to finish from here. There still was 3 moves ago."
   tab.click("Go back")
@@ -103,7 +102,7 @@ test "the way back ends where the cellar was last on the issued solution, howeve
 
 test "where the foreman gives up, a hint says to restart, and then knows the way" {
   set_time_limit(3m)
-  tab = open_tab(big_link)
+  tab = open_tab(big_link())
   play(tab, "RR")
   expect ask_for_hint(tab) == "The foreman can't tell from here. Restart, and ask again."
   expect not tab.is_visible("Go back")

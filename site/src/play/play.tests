@@ -9,21 +9,21 @@ test "a push moves the porter, shrinks the block and leaves a trail that dries" 
   tab = open_tab("/")
   expect text_of(tab, "#par") == "6" and tab.is_visible("Trails last 6 moves")
   play(tab, "RRR")
-  expect drawn(tab, "porter") == ["3,1"] and drawn(tab, "block") == ["4,1 3"]
-  expect drawn(tab, "countdown") == ["2,1 5", "3,1 6", "4,1 6"]
+  expect drawn(tab, "porter") == ["4,2"] and drawn(tab, "block") == ["5,2 3"]
+  expect drawn(tab, "countdown") == ["3,2 5", "4,2 6", "5,2 6"]
   play(tab, "LRLRL")
-  expect drawn(tab, "countdown") == ["3,1 1", "4,1 1"] and move_count(tab) == 8
+  expect drawn(tab, "countdown") == ["4,2 1", "5,2 1"] and move_count(tab) == 8
   play(tab, "R")
   expect drawn(tab, "splash") == []
 }
 
 test "an outline shows where each block would stop, and the push bears it out" {
   tab = open_tab("/cellars/5")
-  expect drawn(tab, "landing") == ["3,1 1"]
+  expect drawn(tab, "landing") == ["4,2 1"]
   play(tab, "LLULLLD")
-  expect drawn(tab, "landing") == ["5,1 3"] and drawn(tab, "block") == ["1,1 4"]
+  expect drawn(tab, "landing") == ["6,2 3"] and drawn(tab, "block") == ["2,2 4"]
   play(tab, "R")
-  expect drawn(tab, "landing") == [] and drawn(tab, "block") == ["5,1 3"]
+  expect drawn(tab, "landing") == [] and drawn(tab, "block") == ["6,2 3"]
 }
 
 test "a refused move is explained, and isn't counted" {
@@ -112,15 +112,15 @@ test "an address with no cellar says so" {
 test "a row's forecast has an outline for each block, and hides none of them" {
   tab = open_tab("/cellars/7")
   play(tab, "U")
-  expect drawn(tab, "landing") == ["2,1 4", "3,1 3"] and text_of(tab, ".tucked") == "4"
+  expect drawn(tab, "landing") == ["3,2 4", "4,2 3"] and text_of(tab, ".tucked") == "4"
 }
 
 test "where one block melts away and another stays, the one outline has the size of that one" {
   set_time_limit(2m)
   (address, letters, outline) = each(
-    ("/random/2", "RUUUULLDLDLLUU", "6,0 3"),
-    ("/cellars/9", "DLLUULLLDDRR", "5,2 3"),
-    ("/shared?plan=@..%204..%202..%20...%20...%20.2a&drying=4&solution=DRDDDLDR", "D", "0,4 2"),
+    ("/random/2", "RUUUULLDLDLLUU", "7,1 3"),
+    ("/cellars/9", "DLLUULLLDDRR", "6,3 3"),
+    ("/shared?plan=@..%204..%202..%20...%20...%20.2a&drying=4&solution=DRDDDLDR", "D", "1,5 2"),
   )
 
   tab = open_tab(address)
@@ -132,12 +132,12 @@ test "where one block melts away and another stays, the one outline has the size
 test "an outline in the corner of a square that's taken has the size of the block that stays there" {
   tab = open_tab("/shared?plan=@42.5...%20......2a&drying=4&solution=DRRRRRR")
   play(tab, "R")
-  expect drawn(tab, "landing") == ["4,0 2", "5,0 4"] and text_of(tab, ".tucked") == "2"
+  expect drawn(tab, "landing") == ["5,1 2", "6,1 4"] and text_of(tab, ".tucked") == "2"
 }
 
 test "an outline says 0 where a block melts away and none stays" {
   tab = open_tab("/shared?plan=@1...%20...2a&drying=4&solution=DRRR")
-  expect drawn(tab, "landing") == ["2,0 0"]
+  expect drawn(tab, "landing") == ["3,1 0"]
 }
 
 test "whatever row is pushed, each outline has the size that's then on its square, or else 0" {
@@ -165,7 +165,7 @@ test "a shelf explains what it stops, and shows what's under it" {
   play(tab, "UR")
   expect drawn(tab, "covering") == []
   play(tab, "R")
-  expect drawn(tab, "covering") == ["4,1"] and drawn(tab, "landing") == ["4,1", "5,1 1"]
+  expect drawn(tab, "covering") == ["5,2"] and drawn(tab, "landing") == ["5,2", "6,2 1"]
 
   tab.visit("/shared?plan=a2@4%3D&drying=4&solution=L")
   play(tab, "R")
@@ -175,8 +175,8 @@ test "a shelf explains what it stops, and shows what's under it" {
 test "a block under a shelf takes the place of the shelf's label" {
   tab = open_tab("/shared?plan=@2=..%20...2a%20.....&drying=4&solution=DRRR")
   play(tab, "R")
-  expect drawn(tab, "shelf") == ["2,0"] and drawn(tab, "block") == ["2,0 1", "3,1 2"]
-  expect drawn(tab, "countdown") == ["1,0 4", "2,0 4"]
+  expect drawn(tab, "shelf") == ["3,1"] and drawn(tab, "block") == ["3,1 1", "4,2 2"]
+  expect drawn(tab, "countdown") == ["2,1 4", "3,1 4"]
   tab.click("Undo")
-  expect drawn(tab, "shelf") == ["2,0 ≤2"]
+  expect drawn(tab, "shelf") == ["3,1 ≤2"]
 }

@@ -52,7 +52,7 @@ test "a copy is one more step of the Undo that was saved, even in a tab that's n
   earlier.close()
   tab = open_tab("/cellars/3")
   tab.click("Edit a copy")
-  expect drawn(tab, "splash") == ["3,1", "4,1", "5,1", "6,1"]
+  expect drawn(tab, "splash") == ["4,2", "5,2", "6,2", "7,2"]
   tab.click("Undo")
   expect listed(tab) == ["[Untitled]"] and marks(tab) != sample
   tab.click("Undo")

@@ -1,7 +1,9 @@
 // What the workshop's tests share.
 import test_tabs { BrowserTab, css, open_tab }
+import ../big_room { big_plan }
 import ../reading { play, text_of }
 import ../waiting { await_foreman }
+import ./brushes { name_of }
 
 pub fn verdict(tab: BrowserTab) -> Text {
   await_foreman(tab)
@@ -75,14 +77,17 @@ pub fn send_link(tab: BrowserTab) -> BrowserTab {
   open_tab("/shared?{query}", browser: "phone")
 }
 
-// A second draft, on which the foreman gives up.
-pub fn open_room() -> BrowserTab {
+// Opens the workshop, and draws the big room there as a second draft.
+pub fn draw_big_room() -> BrowserTab {
   tab = open_tab("/workshop")
   tab.click("New draft")
-  tab.type("Width", "10")
-  tab.type("Height", "10")
-  put(tab, "Porter", 1, 1)
-  for (column, row) in [(3, 3), (8, 6), (3, 8)] { put(tab, "Ice 9", column, row) }
-  for (column, row) in [(9, 3), (2, 6), (9, 8)] { put(tab, "Bay 3", column, row) }
+  room = big_plan.room()
+  tab.type("Width", "{room.width()}")
+  tab.type("Height", "{room.height()}")
+  for square in room.squares() {
+    mark = big_plan.mark(square)
+    if mark != :stone { put(tab, name_of(mark), square.x + 1, square.y + 1) }
+  }
+
   tab
 }

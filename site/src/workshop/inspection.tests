@@ -1,7 +1,8 @@
 import test_tabs { BrowserTab, open_tab, wait }
+import ../big_room { in_28 }
 import ../reading { drawn, move_count, play, text_of }
 import ./helpers {
-  entry, listed, marks, open_room, own_solution, put, sample, send_link, settings, try_with,
+  draw_big_room, entry, listed, marks, own_solution, put, sample, send_link, settings, try_with,
   verdict,
 }
 
@@ -91,12 +92,11 @@ test "a trial of a drawing that another tab has changed doesn't replace a soluti
   expect text_of(tab, ".victory p") == "Your solution takes 12 moves."
 }
 
-const in_28 = "DDRRRRRRRDRDDLLLLLLDLDRRRRRR"
 const gives_up = "There's too much here for the foreman to try."
 
 test "a draft that the foreman gives up on is issued with its maker's solution" {
   set_time_limit(3m)
-  tab = open_room()
+  tab = draw_big_room()
   expect verdict(tab) == "{gives_up} Try it yourself, or use less ice or more walls."
   expect not tab.is_visible("Play it") and not tab.is_visible("Copy link")
   try_with(tab, in_28)
@@ -106,7 +106,7 @@ test "a draft that the foreman gives up on is issued with its maker's solution" 
 
   friend = send_link(tab)
   expect text_of(friend, "#par") == "28" and friend.address().ends_with("solution={in_28}")
-  expect drawn(friend, "block") == ["2,2 9", "7,5 9", "2,7 9"]
+  expect drawn(friend, "block") == ["3,3 9", "8,6 9", "3,8 9"]
   friend.click("Solution")
   wait(20s)
   expect text_of(friend, "dialog h2, .position") == "The maker's solution | 28 of 28"
@@ -115,7 +115,7 @@ test "a draft that the foreman gives up on is issued with its maker's solution" 
 
 test "the link comes and goes with the solution, and carries it only as far as the win" {
   set_time_limit(3m)
-  tab = open_room()
+  tab = draw_big_room()
   try_with(tab, in_28)
   put(tab, "Wall", 1, 2)
   expect own_solution(tab) == "Your solution no longer works."
@@ -131,7 +131,7 @@ test "the link comes and goes with the solution, and carries it only as far as t
 
 test "deleted drafts come back in their places, with their solutions, after a reload" {
   set_time_limit(3m)
-  tab = open_room()
+  tab = draw_big_room()
   try_with(tab, in_28)
   room = marks(tab)
   tab.click("New draft")

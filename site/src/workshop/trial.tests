@@ -17,13 +17,13 @@ test "Try it is offered for a porter and a bay, even while the foreman is thinki
 test "a trial has the controls, outlines and count of ordinary play, and no par or help" {
   tab = open_tab("/workshop")
   tab.click("Try it")
-  expect drawn(tab, "landing") == ["3,1 1"] and tab.is_visible("Trails last 9 moves")
+  expect drawn(tab, "landing") == ["4,2 1"] and tab.is_visible("Trails last 9 moves")
   play(tab, "LLL")
   tab.press("z")
   tab.click("Move up")
   tab.press("h")
   wait(1s)
-  expect drawn(tab, "porter") == ["3,0"] and status(tab).starts_with("Fill every bay")
+  expect drawn(tab, "porter") == ["4,1"] and status(tab).starts_with("Fill every bay")
   expect text_of(tab, ".docket dl") == "Moves 3"
   expect text_of(tab, "main .tools button") == "Undo | Redo | Restart | Back to the workshop"
   play(tab, "LLLDRRRRR")

@@ -1,11 +1,10 @@
 // How the maker's solution is counted and sent, on drafts that the foreman gives up on.
 import test_tabs { BrowserTab, open_tab }
+import ../big_room { big_plan, in_42 }
 import ../reading { text_of }
-import ./helpers { open_room, own_solution, put, send_link, try_with, verdict }
+import ./helpers { draw_big_room, own_solution, put, send_link, try_with, verdict }
 
 with test_tabs
-
-const in_42 = "RRRLLLDDRRRRRRRUUDDDRDDLLLLLLRRLLDLDRRRRRR"
 
 // The workshop shows this count, and so does its link as par. Returns the link's solution.
 fn expect_to_send(tab: BrowserTab, count: Int) -> Text {
@@ -17,7 +16,7 @@ fn expect_to_send(tab: BrowserTab, count: Int) -> Text {
 
 test "the link has the maker's pushes with the shortest walks, also after a reload" {
   set_time_limit(3m)
-  tab = open_room()
+  tab = draw_big_room()
   try_with(tab, in_42)
   expect own_solution(tab) == "Your solution takes 28 moves."
   tab.reload()
@@ -28,7 +27,7 @@ test "the link has the maker's pushes with the shortest walks, also after a relo
 
 test "the moves as they were made decide how far a solution counts, and whether it works" {
   set_time_limit(3m)
-  tab = open_room()
+  tab = draw_big_room()
   try_with(tab, in_42)
   put(tab, "Wall", 9, 8)
   _ = expect_to_send(tab, 19)
@@ -44,7 +43,7 @@ test "the moves as they were made decide how far a solution counts, and whether 
 test "the walks are the shortest on the drawing as it is now" {
   set_time_limit(3m)
   in_34 = "RRRDDDLLURRRRRRDRDDLLLLLLDLDRRRRRR"
-  tab = open_room()
+  tab = draw_big_room()
   for column in [1, 2] { put(tab, "Wall", column, 2) }
   try_with(tab, in_34)
   expect expect_to_send(tab, 34) == in_34
@@ -57,7 +56,7 @@ test "the walks are the shortest on the drawing as it is now" {
 test "a trial of more moves replaces the solution if it counts fewer" {
   set_time_limit(3m)
   in_35 = "DDRRRRRRRDLLLLLLDDDDRRRRRRURULLLLLL"
-  tab = open_room()
+  tab = draw_big_room()
   for (moves, count) in [(in_35, 35), (in_42, 28), (in_35, 28)] {
     try_with(tab, moves)
     expect own_solution(tab) == "Your solution takes {count} moves."
@@ -76,10 +75,8 @@ test "a link that was sent keeps its par, and its copy's solution is shortened" 
 
 test "a solution that an older page saved is shortened, and one Undo still takes it away" {
   set_time_limit(3m)
-  plan = "@......... .......... ..9.....c. .......... .......... .c.....9.. .......... ..9.....c."
-    + " .......... .........."
   drafts = `{"all":[{"id":1,"drawing":{"plan":"`
-    + plan
+    + big_plan.text()
     + `","drying_time":9},"solution":"`
     + in_42
     + `","name":""}],"next_id":2}`
@@ -96,7 +93,7 @@ test "a solution that an older page saved is shortened, and one Undo still takes
 
 test "a link still opens if its maker had to wait for a spill to dry" {
   set_time_limit(3m)
-  tab = open_room()
+  tab = draw_big_room()
   put(tab, "Spill", 4, 3)
 
   // The first push has to wait for 9 moves, and every walk to it is odd in length.

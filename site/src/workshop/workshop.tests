@@ -19,7 +19,7 @@ test "a cellar is built from nothing, and a friend plays it from its link" {
   expect verdict(tab) == "The foreman solved it in 1 move."
   friend = send_link(tab)
   expect tab.is_visible("Copied")
-  expect drawn(friend, "countdown") == ["2,0 3"] and drawn(friend, "bay") == ["3,0 2"]
+  expect drawn(friend, "countdown") == ["3,1 3"] and drawn(friend, "bay") == ["4,1 2"]
   play(friend, "R")
   expect friend.is_visible("Right on par.")
 }
@@ -49,10 +49,10 @@ test "undo brings back what a resize cut off, and the draft outlasts a reload" {
   tab = open_tab("/workshop")
   put(tab, "Ice 9", 7, 4)
   tab.type("Width", "3")
-  expect drawn(tab, "block") == ["1,1 4"]
+  expect drawn(tab, "block") == ["2,2 4"]
   tab.click("Undo")
   tab.reload()
-  expect drawn(tab, "block") == ["1,1 4", "4,1 2", "6,3 9"]
+  expect drawn(tab, "block") == ["2,2 4", "5,2 2", "7,4 9"]
 }
 
 test "undo takes back what another tab has drawn first, and nothing else with it" {
@@ -60,9 +60,9 @@ test "undo takes back what another tab has drawn first, and nothing else with it
   put(first, "Shelf", 1, 1)
   expect first.is_enabled("Undo")
   put(second, "Shelf", 2, 1)
-  expect drawn(first, "shelf") == ["0,0 ≤2", "1,0 ≤2"]
+  expect drawn(first, "shelf") == ["1,1 ≤2", "2,1 ≤2"]
   first.click("Undo")
-  expect drawn(first, "shelf") == ["0,0 ≤2"] and drawn(second, "shelf") == ["0,0 ≤2"]
+  expect drawn(first, "shelf") == ["1,1 ≤2"] and drawn(second, "shelf") == ["1,1 ≤2"]
 }
 
 // Another version of the page may have allowed a larger plan, or had other marks.
@@ -76,7 +76,7 @@ test "a saved draft whose plan can't be read is set aside, and not drawn over" {
   tab = open_tab("/workshop")
   tab.store(:local, key, text)
   put(tab, "Shelf", 1, 1)
-  expect drawn(tab, "shelf") == ["0,0 ≤2"] and tab.stored(:local, kept_under) == text
+  expect drawn(tab, "shelf") == ["1,1 ≤2"] and tab.stored(:local, kept_under) == text
 }
 
 test "one Undo too many can be taken back" {
@@ -85,7 +85,7 @@ test "one Undo too many can be taken back" {
   tab.click("Undo")
   tab.click("Redo")
   tab.reload()
-  expect drawn(tab, "shelf") == ["0,0 ≤2"]
+  expect drawn(tab, "shelf") == ["1,1 ≤2"]
 }
 
 test "Clear can be undone after a reload, and redone after another" {
@@ -133,7 +133,7 @@ test "the only draft of an older page opens with its Undo and Redo" {
     seen += drawn(tab, "block")
   }
 
-  expect seen == [3, 2, 1, 2, 3, 4, 5].map(size => "0,0 {size}") and tab.is_disabled("Redo")
+  expect seen == [3, 2, 1, 2, 3, 4, 5].map(size => "1,1 {size}") and tab.is_disabled("Redo")
 }
 
 test "until there's a list, an older page's change in another tab shows, and drops Undo" {
@@ -142,7 +142,7 @@ test "until there's a list, an older page's change in another tab shows, and dro
   tab.visit("/workshop")
   expect tab.is_enabled("Undo")
   store_old_draft(tab, "3..", earlier: ["2..", "1.."])
-  expect drawn(tab, "block") == ["0,0 3"] and tab.is_disabled("Undo")
+  expect drawn(tab, "block") == ["1,1 3"] and tab.is_disabled("Undo")
 }
 
 test "a copy or a trial's solution is one more step of the Undo that an older page left" {
@@ -159,7 +159,7 @@ test "a copy or a trial's solution is one more step of the Undo that an older pa
   }
 
   for _ in 0..2 { tab.click("Undo") }
-  expect drawn(tab, "block") == ["1,0 3"] and tab.is_disabled("Undo")
+  expect drawn(tab, "block") == ["2,1 3"] and tab.is_disabled("Undo")
 }
 
 test "a draft from before Undo was saved opens as it was, with nothing to undo" {
@@ -265,11 +265,11 @@ test "changes that can't be saved add up, and are saved once there's room" {
   tab.set_storage_full(true)
   for column in 1..=3 { put(tab, "Shelf", column, 1) }
   tab.click("Undo")
-  expect drawn(tab, "shelf") == ["0,0 ≤2", "1,0 ≤2"]
+  expect drawn(tab, "shelf") == ["1,1 ≤2", "2,1 ≤2"]
   tab.set_storage_full(false)
   put(tab, "Shelf", 4, 1)
   tab.reload()
-  expect drawn(tab, "shelf") == ["0,0 ≤2", "1,0 ≤2", "3,0 ≤2"]
+  expect drawn(tab, "shelf") == ["1,1 ≤2", "2,1 ≤2", "4,1 ≤2"]
 }
 
 type Edit = paint(column: u8, row: u8) | narrow | widen | dry_sooner | clear | undo | redo
