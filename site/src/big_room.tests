@@ -22,4 +22,6 @@ pub const big_plan = plan_of(rows, drying_time: 9)
 pub const in_28 = "DDRRRRRRRDRDDLLLLLLDLDRRRRRR"
 pub const in_42 = "RRRLLLDDRRRRRRRUUDDDRDDLLLLLLRRLLDLDRRRRRR"
 
-pub fn big_link() -> Text { "{link_to(Proposal { plan: big_plan, solution: moves_of(in_28) })}" }
+pub fn big_link() -> Text {
+  "{link_to(Proposal { plan: big_plan, solution: moves_of(in_28) })}"
+}

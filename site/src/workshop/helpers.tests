@@ -43,6 +43,9 @@ pub const sample: List<Text> = [
 
 pub const sample_plan = "....#.. .4..2@b ....#.. ......."
 
+// The shortest solution of the sample.
+pub const in_12 = "LLULLLDRRRRR"
+
 // Saves a draft as the page did when it had only one. The steps are given nearest first.
 pub fn store_old_draft(tab: BrowserTab, plan: Str, earlier: [Text], later: [Text] = []) {
   tab.store(:local, "draft", old_draft(plan))

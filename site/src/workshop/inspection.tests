@@ -1,14 +1,13 @@
-import test_tabs { BrowserTab, open_tab, wait }
+import test_tabs { open_tab, wait }
 import ../big_room { in_28 }
 import ../reading { drawn, move_count, play, text_of }
 import ./helpers {
-  draw_big_room, entry, listed, marks, own_solution, put, sample, send_link, settings, try_with,
-  verdict,
+  draw_big_room, entry, in_12, listed, marks, own_solution, put, sample, send_link, settings,
+  try_with, verdict,
 }
 
 with test_tabs
 
-const in_12 = "LLULLLDRRRRR"
 const in_16 = "UDUDLLULLLDRRRRR"
 
 test "a trial is kept as it was made, less what was undone, and counted without its wandering" {

@@ -2,7 +2,8 @@
 import random
 import test_tabs { BrowserTab, css, open_tab }
 import ../reading { move_count, play }
-import ./helpers { entry, listed, marks, put, sample }
+import ./deeds { Deed, carry_out, snapshot }
+import ./helpers { listed, marks, put, sample }
 
 with test_tabs
 
@@ -46,44 +47,24 @@ const keys: List<(Text, Text)> = [
   ("z", "Undo"), ("ctrl+z", "Undo"), ("y", "Redo"), ("ctrl+shift+z", "Redo"),
 ]
 
-fn state(tab: BrowserTab) -> List<Text> {
-  listed(tab)
-    + [tab.value("Name")]
-    + ["drafts", "workshop history"].map(key => tab.stored(:local, key) else "")
-}
-
 // Each of these leaves the focus somewhere else, and none leaves it in Name.
-type Deed = paint | resize | rename | start_new | delete | switch | undo | redo | click_the_heading
-
-fn carry_out(deed: Deed, number: Int, tab: BrowserTab) {
-  match deed {
-    :paint => put(tab, "Shelf", number + 1, 1)
-    :resize => tab.type("Width", "{number + 6}")
-    :rename => {
-      tab.type("Name", "lazy {number}")
-      tab.press("tab")
-    }
-    :start_new => tab.click("New draft")
-    :delete => tab.click("Delete draft")
-    :switch => tab.click(entry(number % listed(tab).size + 1))
-    :undo => if tab.is_enabled("Undo") { tab.click("Undo") }
-    :redo => if tab.is_enabled("Redo") { tab.click("Redo") }
-    :click_the_heading => tab.click(css("h1"))
-  }
-}
+const focus_movers: List<Deed> = [
+  :paint, :resize, :rename_and_leave, :start_new, :delete, :switch, :undo, :redo,
+  :click_the_heading,
+]
 
 test "whatever was done last, a key does just what its button does in another browser" {
   set_time_limit(3m)
   var rng = random.new(each(0..3))
   (by_key, by_button) = (named_and_walled(), named_and_walled(browser: "phone"))
   for _ in 0..20 {
-    (deed, number) = (Deed.all[rng.below(Deed.all.size)], rng.below(3))
-    for tab in [by_key, by_button] { carry_out(deed, number, tab) }
+    (deed, detail) = (focus_movers[rng.below(focus_movers.size)], u8(rng.below(256)))
+    for tab in [by_key, by_button] { carry_out(deed, detail, tab) }
     for _ in 0..rng.below(4) {
       (key, button) = keys[rng.below(keys.size)]
       by_key.press(key)
       if by_button.is_enabled(button) { by_button.click(button) }
-      expect state(by_key) == state(by_button)
+      expect snapshot(by_key) == snapshot(by_button)
     }
   }
 }
@@ -101,7 +82,7 @@ test "no key changes a draft while the help is open, or in a trial" {
   tab = named_and_walled()
   put(tab, "Wall", 2, 1)
   tab.click("Undo")
-  before = state(tab)
+  before = snapshot(tab)
   (way_in, way_out) = each(("How to play", "Close"), ("Try it", "Back to the workshop"))
   for (key, _) in keys {
     tab.click(way_in)
@@ -111,7 +92,7 @@ test "no key changes a draft while the help is open, or in a trial" {
     tab.click(css(if way_in == "Try it" { "h1" } else { "dialog h2" }))
     tab.press(key)
     tab.click(way_out)
-    expect state(tab) == before
+    expect snapshot(tab) == before
   }
 }
 
@@ -131,7 +112,7 @@ test "outside Name, the browser's own redo doesn't reach the name" {
   tab.press_in("Name", "x")
   tab.press("ctrl+z")
   tab.click(css("h1"))
-  before = state(tab)
+  before = snapshot(tab)
   tab.press("ctrl+y")
-  expect state(tab) == before
+  expect snapshot(tab) == before
 }

@@ -1,5 +1,6 @@
 import test_tabs { BrowserTab, css, open_tab }
 import ../reading { drawn, play }
+import ./deeds { Deed, Snapshot, carry_out, snapshot }
 import ./helpers { marks, put, sample, sample_plan, send_link, store_old_draft, verdict }
 
 with test_tabs
@@ -272,11 +273,12 @@ test "changes that can't be saved add up, and are saved once there's room" {
   expect drawn(tab, "shelf") == ["1,1 ≤2", "2,1 ≤2", "4,1 ≤2"]
 }
 
-type Edit = paint(column: u8, row: u8) | narrow | widen | dry_sooner | clear | undo | redo
+type Edit = Deed where it is :add_ice | :narrow | :resize | :dry | :clear | :undo | :redo
 type Break = stay | reload | leave | reopen
 
-// Each edit comes with what happens before the presses that take it back and make it again.
-type Edits = List<(Edit, Break)> where it.size <= 12
+// Each edit comes with its detail, and what happens before the presses that take it back and make
+// it again.
+type Edits = List<(Edit, u8, Break)> where it.size <= 12
 
 fn take_a_break(edit tab: BrowserTab, kind: Break) {
   match kind {
@@ -293,10 +295,9 @@ fn take_a_break(edit tab: BrowserTab, kind: Break) {
   }
 }
 
-fn picture(tab: BrowserTab) -> List<Text> {
-  [tab.value("Width"), tab.value("Trails last")]
-    + tab.texts(css("#board .block, #board .bay"))
-    + [tab.stored(:local, "drafts") else ""]
+// Undo brings back all but the history, which then has the step for Redo.
+fn apart_from_history(tab: BrowserTab) -> Snapshot {
+  Snapshot { ..snapshot(tab), saved_history: none }
 }
 
 test "whatever is done to a drawing, one more press brings it back, even after a break" (
@@ -305,26 +306,17 @@ test "whatever is done to a drawing, one more press brings it back, even after a
   set_time_limit(2m)
   var tab = open_tab("/workshop")
   put(tab, "Ice 9", 7, 4)
-  for (change, kind) in edits {
-    before = picture(tab)
-    match change {
-      :paint(column, row) => put(tab, "Ice 9", column % 3 + 1, row % 4 + 1)
-      :narrow => tab.type("Width", "3")
-      :widen => tab.type("Width", "8")
-      :dry_sooner => tab.type("Trails last", "2")
-      :clear => tab.click("Clear")
-      :undo => if tab.is_enabled("Undo") { tab.click("Undo") }
-      :redo => if tab.is_enabled("Redo") { tab.click("Redo") }
-    }
-
-    after = picture(tab)
+  for (change, detail, kind) in edits {
+    before = apart_from_history(tab)
+    carry_out(change, detail, tab)
+    after = apart_from_history(tab)
     if after == before { continue }
     (back, forth) = if change is :undo { ("Redo", "Undo") } else { ("Undo", "Redo") }
     take_a_break(edit tab, kind)
     tab.click(back)
-    expect picture(tab) == before
+    expect apart_from_history(tab) == before
     take_a_break(edit tab, kind)
     tab.click(forth)
-    expect picture(tab) == after
+    expect apart_from_history(tab) == after
   }
 }
