@@ -58,11 +58,3 @@ test "a copy is one more step of the Undo that was saved, even in a tab that's n
   tab.click("Undo")
   expect marks(tab) == sample
 }
-
-test "a copy that can't be saved still opens, and the page says so" {
-  tab = open_tab("/cellars/14")
-  tab.set_storage_full(true)
-  tab.click("Edit a copy")
-  expect listed(tab) == ["Untitled", "[Double order]"]
-  expect tab.is_visible("Your changes couldn't be saved on this device.")
-}

@@ -1,5 +1,4 @@
-// How the tests drive the workshop at random, and see what that did. Each has its own list of
-// deeds.
+// How the tests drive the workshop at random, and see what that did. Each picks its own deeds.
 import json
 import test_tabs { BrowserTab, css }
 import ../rules/drafts { Draft, Drafts }

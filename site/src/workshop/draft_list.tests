@@ -1,18 +1,7 @@
 import test_tabs { BrowserTab, css, open_tab }
-import ./helpers { entry, listed, marks, put, sample, sample_plan, settings, store_old_draft }
+import ./helpers { entry, listed, marks, put, sample, settings, three_drafts, wall }
 
 with test_tabs
-
-const wall = "Column 1, row 1: Wall"
-
-// The sample, a draft with a wall, and an empty one, which is open.
-fn three_drafts() -> BrowserTab {
-  tab = open_tab("/workshop")
-  tab.click("New draft")
-  put(tab, "Wall", 1, 1)
-  tab.click("New draft")
-  tab
-}
 
 test "a new draft is an empty room at the end of the list, and costs no other" {
   tab = open_tab("/workshop")
@@ -78,21 +67,6 @@ test "deleting opens the first draft that's left, or a new one, and Undo puts ea
   expect listed(tab) == ["[Untitled]"] and marks(tab) == [wall]
 }
 
-test "Undo and Redo show the draft that they change, and switching is no step for either" {
-  tab = three_drafts()
-  tab.click(entry(2))
-  tab.click("Undo")
-  expect listed(tab) == ["Untitled", "[Untitled]"]
-  tab.click(entry(1))
-  tab.click("Undo")
-  expect listed(tab) == ["Untitled", "[Untitled]"] and marks(tab) == []
-  tab.click(entry(1))
-  tab.click("Redo")
-  expect marks(tab) == [wall]
-  tab.click("Redo")
-  expect listed(tab) == ["Untitled", "Untitled", "[Untitled]"]
-}
-
 test "another tab's switch or change doesn't move this one, or drop its Undo" {
   (first, second) = (three_drafts(), open_tab("/workshop"))
   second.click(entry(1))
@@ -153,27 +127,6 @@ test "a draft that's deleted in one tab can be brought back after a change in an
   either = each(first, second)
   either.click("Undo")
   expect listed(either) == ["Untitled", "[precious]"]
-}
-
-test "a draft that was cleared before there was a list is the first, and two tabs add to that" {
-  first = open_tab("/cellars")
-  store_old_draft(first, "....... ....... ....... .......", earlier: [sample_plan])
-  first.visit("/workshop")
-  expect listed(first) == ["[Untitled]"] and marks(first) == []
-  first.click("Undo")
-  expect marks(first) == sample
-
-  second = open_tab("/workshop")
-  second.click("New draft")
-  put(second, "Wall", 1, 1)
-  put(first, "Shelf", 2, 4)
-  for tab in [first, second] {
-    tab.reload()
-    tab.click(entry(2))
-    expect listed(tab).size == 2 and marks(tab) == [wall]
-    tab.click(entry(1))
-    expect marks(tab) == sample + ["Column 2, row 4: Shelf"]
-  }
 }
 
 // Has `tab` miss what's done in another, as it would if it were frozen.

@@ -94,3 +94,14 @@ pub fn draw_big_room() -> BrowserTab {
 
   tab
 }
+
+pub const wall = "Column 1, row 1: Wall"
+
+// The sample, a draft with a wall, and an empty one, which is open.
+pub fn three_drafts() -> BrowserTab {
+  tab = open_tab("/workshop")
+  tab.click("New draft")
+  put(tab, "Wall", 1, 1)
+  tab.click("New draft")
+  tab
+}

@@ -3,11 +3,11 @@ import random
 import test_tabs { BrowserTab, css, open_tab }
 import ../reading { move_count, play }
 import ./deeds { Deed, carry_out, snapshot }
-import ./helpers { listed, marks, put, sample }
+import ./helpers { listed, marks, put, sample, wall }
 
 with test_tabs
 
-const walled: List<Text> = ["Column 1, row 1: Wall"] + sample
+const walled: List<Text> = [wall] + sample
 
 // The sample, named "mine", and then given a wall.
 fn named_and_walled(browser: Str = "tab") -> BrowserTab {
