@@ -1,6 +1,6 @@
 import test_tabs { BrowserTab, open_tab }
 import ../reading { move_count, play, text_of }
-import ./helpers { entry, listed, send_link, verdict }
+import ./helpers { entry, in_12, listed, send_link, verdict }
 
 with test_tabs
 
@@ -24,7 +24,7 @@ test "a renamed cellar keeps its result and its moves, and one Undo brings back 
   rename(tab, awkward)
   _ = verdict(tab)
   tab.click("Play it")
-  play(tab, "LLULLLDRRRRR")
+  play(tab, in_12)
   tab.click("Restart")
   play(tab, "LL")
   tab.click("Workshop")

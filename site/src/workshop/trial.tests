@@ -1,6 +1,8 @@
 import test_tabs { css, open_tab, wait }
 import ../reading { drawn, move_count, play, status, text_of }
-import ./helpers { marks, put, sample }
+import ./helpers {
+  entry, in_12, listed, marks, own_solution, put, sample, send_link, try_with, verdict,
+}
 
 with test_tabs
 
@@ -36,7 +38,7 @@ test "a trial has the controls, outlines and count of ordinary play, and no par 
 test "a trial starts afresh each time, and saves no result or moves" {
   tab = open_tab("/workshop")
   tab.click("Try it")
-  play(tab, each("LL", "LLULLLDRRRRR"))
+  play(tab, each("LL", in_12))
   tab.click(each("Back to the workshop", "Workshop"))
   tab.click("Try it")
   expect move_count(tab) == 0 and tab.is_disabled("Undo")
@@ -48,4 +50,71 @@ test "a trial's address leads anyone else to their own workshop" {
   tab.click("Try it")
   friend = open_tab(tab.address(), browser: "phone")
   expect friend.address() == "/workshop" and friend.is_visible("Try it")
+}
+
+const in_16 = "UDUDLLULLLDRRRRR"
+
+test "a trial is kept as it was made, less what was undone, and counted without its wandering" {
+  tab = open_tab("/workshop")
+  expect own_solution(tab) == ""
+  tab.click("Try it")
+  play(tab, "L")
+  tab.click("Undo")
+  play(tab, in_16)
+  expect text_of(tab, "#moves, .victory p") == "Your solution takes 12 moves. | 16"
+  expect (tab.stored(:local, "drafts") else "").contains("\"{in_16}\"")
+  tab.click("Back to the workshop")
+  expect own_solution(tab) == "Your solution takes 12 moves."
+  expect verdict(tab) == "The foreman solved it in 12 moves."
+  expect text_of(send_link(tab), "#par, #moves, #best") == "0 | 12 | –"
+
+  // A trial that counts the same changes nothing, so there's only the first to take back.
+  try_with(tab, in_12)
+  tab.click("Undo")
+  expect own_solution(tab) == ""
+}
+
+test "a trial's solution goes to its own draft, whatever another tab does meanwhile" {
+  (tab, other) = (open_tab("/workshop"), open_tab("/workshop"))
+  tab.click("Try it")
+  other.click("New draft")
+  play(tab, in_16)
+  expect own_solution(other) == ""
+  other.click(entry(1))
+  expect own_solution(other) == "Your solution takes 12 moves."
+}
+
+test "a trial's solution is one step of the Undo that all tabs share" {
+  (first, second) = (open_tab("/workshop"), open_tab("/workshop"))
+  second.click("New draft")
+  second.type("Name", "other")
+  first.click("Try it")
+  play(first, in_12)
+  expect listed(second) == ["Untitled", "[other]"]
+  second.click("Undo")
+  expect listed(second) == ["[Untitled]", "other"] and own_solution(second) == ""
+  expect marks(second) == sample
+  expect move_count(first) == 12 and first.is_visible("Signed for!")
+  first.click("Back to the workshop")
+  first.click("Redo")
+  for tab in [first, second] { expect own_solution(tab) == "Your solution takes 12 moves." }
+}
+
+test "a trial goes on if another tab deletes its draft, and its moves go to no other" {
+  (tab, other) = (open_tab("/workshop"), open_tab("/workshop"))
+  tab.click("Try it")
+  other.click("Delete draft")
+  play(tab, in_12)
+  expect text_of(tab, ".victory p") == "This draft was deleted in another tab."
+  tab.click("Back to the workshop")
+  expect listed(tab) == ["[Untitled]"] and own_solution(tab) == ""
+}
+
+test "a trial of a drawing that another tab has changed doesn't replace a solution that works" {
+  (tab, other) = (open_tab("/workshop"), open_tab("/workshop"))
+  tab.click("Try it")
+  put(other, "Wall", 3, 1)
+  try_with(other, "UDUDLLDLLLURRRRR")
+  play(tab, in_12)
+  expect text_of(tab, ".victory p") == "Your solution takes 12 moves."
 }

@@ -1,8 +1,12 @@
 // The workshop's Undo and Redo, in one tab at a time.
 import test_tabs { BrowserTab, open_tab }
+import ../big_room { in_28 }
 import ../reading { drawn }
 import ./deeds { Deed, Snapshot, carry_out, snapshot }
-import ./helpers { entry, listed, marks, put, sample, three_drafts, wall }
+import ./helpers {
+  draw_big_room, entry, listed, marks, own_solution, put, sample, settings, three_drafts, try_with,
+  wall,
+}
 
 with test_tabs
 
@@ -72,6 +76,31 @@ test "Undo and Redo show the draft that they change, and switching is no step fo
   expect marks(tab) == [wall]
   tab.click("Redo")
   expect listed(tab) == ["Untitled", "Untitled", "[Untitled]"]
+}
+
+test "deleted drafts come back in their places, with their solutions, after a reload" {
+  set_time_limit(3m)
+  tab = draw_big_room()
+  try_with(tab, in_28)
+  room = marks(tab)
+  tab.click("New draft")
+  tab.click(entry(2))
+  tab.click("Delete draft")
+  tab.reload()
+  expect listed(tab) == ["[Untitled]", "Untitled"] and marks(tab) == sample
+  tab.click("Undo")
+  expect listed(tab) == ["Untitled", "[Untitled]", "Untitled"]
+  expect own_solution(tab) == "Your solution takes 28 moves."
+
+  for _ in 0..3 { tab.click("Delete draft") }
+  expect listed(tab) == ["[Untitled]"] and marks(tab) == [] and settings(tab) == "7 by 4, 9"
+  for _ in 0..3 { tab.click("Undo") }
+  expect listed(tab) == ["Untitled", "[Untitled]", "Untitled"] and marks(tab) == room
+  expect own_solution(tab) == "Your solution takes 28 moves."
+  tab.click(entry(1))
+  expect marks(tab) == sample
+  tab.click(entry(3))
+  expect marks(tab) == []
 }
 
 type Edit = Deed where it is :add_ice | :narrow | :resize | :dry | :clear | :undo | :redo

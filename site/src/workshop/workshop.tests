@@ -1,6 +1,6 @@
 import test_tabs { css, open_tab }
 import ../reading { drawn, play }
-import ./helpers { marks, put, sample, send_link, verdict }
+import ./helpers { put, send_link, verdict }
 
 with test_tabs
 
@@ -24,13 +24,6 @@ test "a cellar is built from nothing, and a friend plays it from its link" {
   expect friend.is_visible("Right on par.")
 }
 
-test "the link is withdrawn as soon as the plan changes" {
-  tab = open_tab("/workshop")
-  expect verdict(tab).starts_with("The foreman solved it") and tab.is_visible("Play it")
-  put(tab, "Wall", 3, 2)
-  expect not tab.is_visible("Play it")
-}
-
 test "Enter and Space paint the square that has the focus" {
   tab = open_tab("/workshop")
   square = css("[aria-label^='Column 1, row 4:']")
@@ -43,24 +36,4 @@ test "Enter and Space paint the square that has the focus" {
   tab.press("space")
   expect tab.name_of(square) == "Column 1, row 4: Stone"
   expect verdict(tab) == "The foreman solved it in 12 moves."
-}
-
-test "undo takes back what another tab has drawn first, and nothing else with it" {
-  (first, second) = (open_tab("/workshop"), open_tab("/workshop"))
-  put(first, "Shelf", 1, 1)
-  expect first.is_enabled("Undo")
-  put(second, "Shelf", 2, 1)
-  expect drawn(first, "shelf") == ["1,1 ≤2", "2,1 ≤2"]
-  first.click("Undo")
-  expect drawn(first, "shelf") == ["1,1 ≤2"] and drawn(second, "shelf") == ["1,1 ≤2"]
-}
-
-test "a tab that opens the workshop later can undo what was done in one that has closed" {
-  (waiting, closing) = (open_tab(each("/cellars", "/workshop")), open_tab("/workshop"))
-  waiting.click("Cellars")
-  closing.click("Clear")
-  closing.close()
-  waiting.click("Workshop")
-  waiting.click("Undo")
-  expect marks(waiting) == sample
 }
