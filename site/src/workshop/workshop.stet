@@ -2,7 +2,7 @@
 import icons { Icon }
 import widgets/shortcuts
 import ../play/commands { history_keys }
-import ../rules/painting
+import ../rules/painting { Edit }
 import ../rules/plan { Mark, max_side }
 import ../rules/water { max_drying_time }
 import ../shell { Heading, Shell }
@@ -23,7 +23,7 @@ view Workshop() at "/workshop" {
   live plan = @open.draft.drawing.parsed()
   live room = @plan.room()
 
-  fn make(change: painting.Edit) { changes.redraw(@open.draft.id, change) }
+  fn make(change: Edit) { changes.redraw(@open.draft.id, change) }
 
   fn hear(event: KeyEvent) {
     // A select counts as a text field, but only Name, which has a selection, needs these keys.
